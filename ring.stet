@@ -32,6 +32,8 @@ pub fn Shape.slices(self) -> Int { @run + @spare }
 
 pub fn Shape.words(self) -> Int { @slices() * @slice_words }
 
+pub fn Shape.bytes(self) -> Int { 8 * @words() }
+
 pub type Ring {
   pub readonly shape: Shape,
   // The slices, one after another in the order of their slots.

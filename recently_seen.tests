@@ -1,0 +1,107 @@
+const plenty = 1 << 30
+
+fn id(n: Int) -> [u8; 8] { u64(n).le_bytes() }
+
+fn add_ids(edit filter: Filter, from: Int, count: Int) {
+  for n in from..from + count { filter.add(id(n)) }
+}
+
+fn count_seen(filter: Filter, from: Int, count: Int) -> Int {
+  var seen = 0
+  for n in from..from + count { seen += Int(filter.has(id(n))) }
+  seen
+}
+
+test "an item is seen once it's added, and asking doesn't add it" {
+  var filter = Filter.new(100, 1e-6, plenty)
+  item = each("", "order-17", "naïve", "x".repeat(5000))
+  expect not filter.has(item) and not filter.has(item)
+  filter.add(item)
+  expect filter.has(item) and not filter.has("order-18")
+}
+
+test "the whole window is seen after every add" {
+  window = each(1, 2, 7, 8, 9, 64, 100)
+  var filter = Filter.new(window, each(0.5, 1e-6), plenty)
+  for n in 0..3 * filter.forgotten_after() {
+    filter.add(id(n))
+    held = min(n + 1, window)
+    expect count_seen(filter, n + 1 - held, held) == held
+  }
+}
+
+test "adding an item again gives it a whole window, however old it had grown" {
+  var filter = Filter.new(32, 1e-6, plenty)
+  add_ids(edit filter, 0, each(0..4))
+  filter.add("again")
+  add_ids(edit filter, 100, each(0..filter.forgotten_after()))
+  filter.add("again")
+  for n in 0..31 {
+    filter.add(id(1000 + n))
+    expect filter.has("again")
+  }
+}
+
+test "a flood of one item doesn't push another out early" {
+  var filter = Filter.new(50, 1e-3, plenty)
+  filter.add("quiet")
+  for _ in 0..49 { filter.add("noisy") }
+  expect filter.has("quiet")
+}
+
+test "nothing is left of an item once it's forgotten" {
+  var first = Filter.new(40, 0.01, plenty), second = Filter.new(40, 0.01, plenty)
+  past = each(1..=11)
+  add_ids(edit first, 0, past)
+  add_ids(edit second, 500, past)
+  for n in 0..first.forgotten_after() {
+    first.add("steady {n % 2}")
+    second.add("steady {n % 2}")
+  }
+
+  expect first == second
+}
+
+test "items fade gradually once they leave the window" {
+  var filter = Filter.new(8000, 0.01, plenty)
+  add_ids(edit filter, 0, 30_000)
+
+  // These are the three thousands that left the window last, and a thousand that's forgotten.
+  seen = [1, 2, 3].map(older => count_seen(filter, 22_000 - 1000 * (older + 1), 1000))
+  expect 700 > seen[0] > seen[1] > seen[2] > 20
+  expect count_seen(filter, 30_000 - filter.forgotten_after() - 1000, 1000) <= 20
+}
+
+test "at its fullest, it mistakes new items about as often as it says, and within the target" {
+  set_time_limit(120s)
+  target = each(0.1, 0.01, 0.002)
+  var filter = Filter.new(each(64, 4096), target, plenty)
+  expect filter.error_rate() <= target
+
+  // Small slices fill unevenly, so this samples the ends of many generations.
+  add_ids(edit filter, 0, filter.forgotten_after())
+  var mistakes = 0
+  for round in 1..=200 {
+    add_ids(edit filter, round << 20, filter.ring.shape.generation)
+    mistakes += count_seen(filter, (1 << 40) + round * 1000, 1000)
+  }
+
+  // The mean is at least 200, so a fifth of it is about three standard deviations or more.
+  expected = filter.error_rate() * 200_000.0
+  expect 0.8 * expected <= F64(mistakes) <= 1.2 * expected
+}
+
+test "filters with different seeds make different mistakes" {
+  var first = Filter.new(1000, 0.05, plenty, seed: 1), second = Filter.new(1000, 0.05, plenty, 2)
+  add_ids(edit first, 0, 3000)
+  add_ids(edit second, 0, 3000)
+  mistaken = List.filled_by(10_000, n => 5000 + n).filter(n => first.has(id(n)))
+  expect mistaken.size > 200
+  expect mistaken.count(n => second.has(id(n))) < mistaken.size / 8
+}
+
+test "a filter that can't fit is refused, and is told what it needs" {
+  expect Filter.new(1000, 1e-3, 3295) fails :needs_more_memory(3296)
+  filter = Filter.new(1000, 1e-3, 3296)
+  expect filter.bytes() == 3296 and filter.window == 1000
+}

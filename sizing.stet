@@ -1,0 +1,86 @@
+// Chooses a ring's shape from a window, an error target and a memory limit.
+
+import ./error_rate
+import ./ring { Generation, Shape, Spare, Words }
+
+// With fewer generations in a window, an age would say little, and items would fade in large lumps.
+const min_generations = 8
+
+pub type Refusal =
+  | window_not_positive
+  | error_rate_out_of_range
+  // The same window and error rate are accepted with a limit of this many bytes.
+  | needs_more_memory(Int)
+  // No memory limit would help.
+  | out_of_reach
+
+Refusal is Shown {
+  fn text(self) -> Text {
+    match self {
+      :window_not_positive => "the window has to be at least 1"
+      :error_rate_out_of_range => "the error rate has to be above 0 and below 1"
+      :needs_more_memory(bytes) => "that window and error rate need max_bytes of at least {bytes}"
+      :out_of_reach => "no amount of memory gives that error rate over that window"
+    }
+  }
+}
+
+// A longer ring wastes less of its memory on items that are fading out, but a lookup reads more of
+// its slices. So this takes the shortest ring that's at most a quarter larger than the smallest, or
+// a longer one if the limit calls for it.
+pub fn choose_shape(window: Int, target: F64, max_bytes: Int) -> Shape fails Refusal {
+  if window < 1 { fail :window_not_positive }
+  if not (0.0 < target < 1.0) { fail :error_rate_out_of_range }
+
+  shapes = candidates(window, target)
+  least = shapes.map(shape => shape.bytes()).min() else fail :out_of_reach
+  allowed = min(max_bytes, least + least / 4)
+  shapes.first_where(shape => shape.bytes() <= allowed) else fail :needs_more_memory(least)
+}
+
+// Cuts the window into more and more generations, and returns the smallest ring for each cut.
+fn candidates(window: Int, target: F64) -> List<Shape> {
+  require window >= 1
+
+  var shapes = List<Shape>(), parts = min_generations
+  while parts <= ring.max_spare {
+    if Generation.of(window.ceil_div(parts)) is some(generation) {
+      // Rounding the generation up can leave fewer of them to cover the window.
+      spare = window.ceil_div(generation)
+      if smallest_ring(spare, generation, target) is some(shape) { shapes.push(shape) }
+    }
+
+    if parts >= window { break }
+
+    // Slices are whole words, so coarser steps than these would miss the best of the small rings.
+    parts += parts / 8
+  }
+
+  shapes
+}
+
+// Tries each length of run. Of two rings of one size, it keeps the one with the shorter run.
+fn smallest_ring(spare: Spare, generation: Generation, target: F64) -> Shape? {
+  var best: Shape? = none
+  for run in 1..=ring.max_run {
+    words_to_beat = if best is some(shape) { shape.words() } else { ring.max_words + 1 }
+    slice_words = Words.of((words_to_beat - 1) / (run + spare)) else break
+    largest = Shape { run, spare, generation, slice_words }
+    if meets(largest, target) { best = shrink(largest, target) }
+  }
+
+  best
+}
+
+// Finds the smallest slices that still meet the target, by bisection.
+fn shrink(largest: Shape, target: F64) -> Shape {
+  var best = largest, too_few: Size = 0
+  while best.slice_words - too_few > 1 {
+    middle = Shape { ..best, slice_words: (too_few + best.slice_words) / 2 }
+    if meets(middle, target) { best = middle } else { too_few = middle.slice_words }
+  }
+
+  best
+}
+
+fn meets(shape: Shape, target: F64) -> Bool { error_rate.at_fullest(shape) <= target }

@@ -1,0 +1,64 @@
+const no_limit = Int.max_value()
+
+fn least_bytes(window: Int, target: F64) -> Int {
+  _ = choose_shape(window, target, 0) catch Refusal(refusal) {
+    :needs_more_memory(bytes) = refusal else panic("it was refused for another reason")
+    return bytes
+  }
+
+  panic("it fitted in no memory at all")
+}
+
+test "a shape covers the window and meets the target, right down to the least memory" {
+  window = each(1, 2, 3, 100, 4097, 1_000_003, 5_000_000_000)
+  target = each(0.999, 0.1, 1e-3, 1e-9)
+  least = least_bytes(window, target)
+  for limit in [least, least + least / 10, no_limit] {
+    shape = choose_shape(window, target, limit)
+    expect shape.spare * shape.generation >= window
+    expect shape.generation <= window.ceil_div(8)
+    expect error_rate.at_fullest(shape) <= target
+    expect least <= 8 * (shape.run + shape.spare) * shape.slice_words <= limit
+    expect shape.bytes() <= least + least / 4
+  }
+
+  expect choose_shape(window, target, least - 1) fails :needs_more_memory(least)
+}
+
+test "spare memory buys a shorter ring" {
+  tight = choose_shape(1_000_000, 1e-3, least_bytes(1_000_000, 1e-3))
+  expect choose_shape(1_000_000, 1e-3, no_limit).slices() < tight.slices() / 4
+}
+
+test "no ring of eight generations or more is much smaller than the least that's accepted" {
+  window = each(1, 5, 37, 150)
+  target = each(0.1, 1e-3, 1e-6)
+  words = least_bytes(window, target) / 8 * 9 / 10
+  for spare in min(8, window)..=window {
+    for run in 1..=40 {
+      slice_words = Words.of(words / (run + spare)) else break
+      shape = Shape { run, spare, generation: window.ceil_div(spare), slice_words }
+      expect error_rate.at_fullest(shape) > target
+    }
+  }
+}
+
+test "settings that make no sense are refused" {
+  expect choose_shape(each(0, -1, Int.min_value()), 0.01, no_limit) fails :window_not_positive
+  for target in [0.0, -0.5, 1.0, 2.0, F64.nan(), F64.infinity()] {
+    expect choose_shape(10, target, no_limit) fails :error_rate_out_of_range
+  }
+
+  expect choose_shape(10, 0.01, each(0, -1, Int.min_value())) fails :needs_more_memory(_)
+}
+
+test "a target that no memory can meet is refused" {
+  expect choose_shape(1_000_000, 1e-14, no_limit) fails :out_of_reach
+  expect choose_shape(1, 5e-324, no_limit) fails :out_of_reach
+  expect choose_shape(each(1 << 55, Int.max_value()), 0.5, no_limit) fails :out_of_reach
+}
+
+test "a refusal says how much memory would do" {
+  expect "{Refusal.needs_more_memory(96)}"
+    == "that window and error rate need max_bytes of at least 96"
+}
