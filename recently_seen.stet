@@ -40,6 +40,13 @@ pub fn Filter.add(edit self, item: [u8]) { @ring.add(@hash(item)) }
 // within the window.
 pub fn Filter.has(self, item: [u8]) -> Bool { @ring.find_run(@hash(item)) is not none }
 
+// Returns roughly how many adds there have been since the item's latest one, or none if it isn't
+// seen. The answer is never too high, and is usually too low by less than three of `age_step`.
+pub fn Filter.age(self, item: [u8]) -> Size? { @ring.age_at(try @ring.find_run(@hash(item))) }
+
+// Ages are told apart in steps of this many adds. It's at most an eighth of the window, rounded up.
+pub fn Filter.age_step(self) -> Int { @ring.shape.generation }
+
 // The memory that the filter allocated when it was made. It never allocates again.
 pub fn Filter.bytes(self) -> Int { @ring.shape.bytes() }
 

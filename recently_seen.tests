@@ -105,3 +105,44 @@ test "a filter that can't fit is refused, and is told what it needs" {
   filter = Filter.new(1000, 1e-3, 3296)
   expect filter.bytes() == 3296 and filter.window == 1000
 }
+
+test "an age counts the adds since the item's latest one" {
+  // These slices are too sparse to agree by chance, so the ages are exact.
+  shape = ring.Shape { run: 3, spare: 8, generation: 1, slice_words: 1000 }
+  var filter = Filter { window: 8, seed: 0, ring: Ring.new(shape) }
+  expect filter.age_step() == 1 and filter.age("a") is none
+  for item in ["a", "b", "c", "b", "d"] { filter.add(item) }
+  expect ["a", "b", "c", "d", "e"].map(item => filter.age(item)) == [some(4), 1, 2, 0, none]
+}
+
+test "ages are never too high, and are usually within three steps" {
+  var filter = Filter.new(4000, each(0.1, 1e-3, 1e-9), plenty)
+  added = each(4000, 12_345)
+  add_ids(edit filter, 0, added)
+
+  var close = 0
+  for true_age in 0..4000 {
+    age = filter.age(id(added - 1 - true_age)) else panic("it's in the window")
+    expect age <= true_age
+    close += Int(true_age - age < 3 * filter.age_step())
+  }
+
+  expect close >= 3200
+}
+
+type Window = Int where 1 <= it <= 40
+type Item = u8 where it < 30
+
+test "it keeps its promises on a stream with repeats" (window: Window, stream: List<Item>) {
+  var filter = Filter.new(window, each(0.3, 1e-4), plenty), latest = Map<Item, Int>()
+  for now, item in stream {
+    filter.add([item])
+    latest[item] = now
+    for earlier, then in latest {
+      age = filter.age([earlier])
+      expect filter.has([earlier]) == (age is not none)
+      if now - then < window { expect age is not none }
+      if age is some(adds) { expect adds <= now - then }
+    }
+  }
+}

@@ -86,6 +86,13 @@ pub fn Ring.find_run(self, hash: u64) -> Size? {
   none
 }
 
+// Returns how many adds there have been since the slice at this depth stopped being the newest.
+pub fn Ring.age_at(self, depth: Size) -> Size {
+  require depth < @shape.slices()
+
+  if depth == 0 { 0 } else { @adds_since_turn + (depth - 1) * @shape.generation }
+}
+
 fn Ring.has_bit(self, hash: u64, depth: Size) -> Bool {
   require depth < @shape.slices()
 
