@@ -93,7 +93,7 @@ pub fn Ring.age_at(self, depth: Size) -> Size {
   if depth == 0 { 0 } else { @adds_since_turn + (depth - 1) * @shape.generation }
 }
 
-fn Ring.has_bit(self, hash: u64, depth: Size) -> Bool {
+inline fn Ring.has_bit(self, hash: u64, depth: Size) -> Bool {
   require depth < @shape.slices()
 
   bit = @bit_for(hash, depth)
@@ -111,7 +111,7 @@ data Bit { word: Size, mask: u64 }
 
 // Each slot scrambles the hash in its own way, so two hashes that share a bit in one slice are no
 // likelier to in the next. The error rate depends on that.
-fn Ring.bit_for(self, hash: u64, depth: Size) -> Bit {
+inline fn Ring.bit_for(self, hash: u64, depth: Size) -> Bit {
   require depth < @shape.slices()
 
   slot = @slot_at(depth)
