@@ -46,7 +46,11 @@ pub type Ring {
     and adds_since_turn <= shape.generation
 
 pub fn Ring.new(shape: Shape) -> Ring {
-  Ring { shape, words: List.filled(shape.words(), u64(0)), newest_slot: 0, adds_since_turn: 0 }
+  // The system may only back a list that starts as zeros when each page is first written, and the
+  // process would then grow for a whole lap of the ring. Starting with ones takes it all now.
+  var words = List.filled(shape.words(), u64.max_value())
+  words.fill(0)
+  Ring { shape, words, newest_slot: 0, adds_since_turn: 0 }
 }
 
 // Writes the hash to the newest slices. It does so even if the ring has it already, since the run

@@ -1,0 +1,53 @@
+// Runs a large filter through several laps of its ring, and watches the process's real memory.
+
+import io
+import recently_seen { Filter }
+
+const window = 2_000_000
+const error_rate = 0.01
+const max_bytes = 6_000_000
+
+// This allows for the code and the stack that are first touched after the filter is made.
+const slack_bytes = 500_000
+
+data Broken { promise: Text }
+
+fn check(promise: Str, holds: Bool) {
+  if not holds { fail Broken { promise } }
+}
+
+// Returns none on a system that has no /proc.
+fn resident_bytes() -> Int? {
+  status = io.read("/proc/self/smaps_rollup") catch e {
+    if e.reason is :missing { return none }
+    fail e
+  }
+
+  kilobytes = status.cut_bytes("Rss:").1?.words().first()?.to_int() else panic("it has no Rss line")
+  kilobytes * 1024
+}
+
+fn main() {
+  var filter = Filter.new(window, error_rate, max_bytes), mistakes = 0
+  at_start = resident_bytes()
+
+  adds = 3 * filter.forgotten_after()
+  for n in 0..adds {
+    mistakes += Int(filter.has("message-{n}"))
+    filter.add("message-{n}")
+    if n >= window - 1 {
+      check("the oldest item in the window is seen", filter.has("message-{n - (window - 1)}"))
+    }
+  }
+
+  Console.print("{mistakes} mistakes in {adds} new items")
+  check("the error target is met", F64(mistakes) <= error_rate * F64(adds))
+
+  if at_start is some(before) and resident_bytes() is some(after) {
+    Console.print("the process grew from {before} to {after} bytes")
+    check("memory doesn't grow", after - before <= slack_bytes)
+  }
+
+  // A value can be freed after its last use, so this keeps the filter alive while it's measured.
+  check("the latest item is seen", filter.has("message-{adds - 1}"))
+}
