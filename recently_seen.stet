@@ -42,7 +42,7 @@ pub fn Filter.has(self, item: [u8]) -> Bool { @ring.find_run(@hash(item)) is not
 
 // Returns roughly how many adds there have been since the item's latest one, or none if it isn't
 // seen. The answer is never too high, and is usually too low by less than three of `age_step`.
-pub fn Filter.age(self, item: [u8]) -> Size? { @ring.age_at(try @ring.find_run(@hash(item))) }
+pub fn Filter.age(self, item: [u8]) -> Int? { @ring.age_at(try @ring.find_run(@hash(item))) }
 
 // Ages are told apart in steps of this many adds. It's at most an eighth of the window, rounded up.
 pub fn Filter.age_step(self) -> Int { @ring.shape.generation }

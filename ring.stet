@@ -46,6 +46,9 @@ pub type Ring {
     and adds_since_turn <= shape.generation
 
 pub fn Ring.new(shape: Shape) -> Ring {
+  claim result.shape == shape
+  claim result.is_blank()
+
   // The system may only back a list that starts as zeros when each page is first written, and the
   // process would then grow for a whole lap of the ring. Starting with ones takes it all now.
   var words = List.filled(shape.words(), u64.max_value())
@@ -56,18 +59,48 @@ pub fn Ring.new(shape: Shape) -> Ring {
 // Writes the hash to the newest slices. It does so even if the ring has it already, since the run
 // that's there may be about to lose a slice.
 pub fn Ring.add(edit self, hash: u64) {
-  if @adds_since_turn == @shape.generation { @turn() }
+  spec sinks = if (old self).is_due_to_turn() { 1 } else { 0 }
 
+  claim @shape == old @shape
+  claim @adds_since_turn == if (old self).is_due_to_turn() { 1 } else { old @adds_since_turn + 1 }
+  claim @has_run(hash, 0)
+
+  // No other hash loses a bit, except in a slice that's wiped.
+  claim every other: u64 {
+    every depth in 0..@shape.slices() - sinks {
+      if (old self).has_bit(other, depth) { @has_bit(other, depth + sinks) }
+    }
+  }
+
+  if @is_due_to_turn() { @turn() }
+
+  spec before = self
   for depth in 0..@shape.run {
-    bit = @bit_for(hash, depth)
-    @words[bit.word] |= bit.mask
+    invariant every done in 0..depth { @has_bit(hash, done) }
+    invariant every other: u64 {
+      every at in 0..@shape.slices() {
+        if before.has_bit(other, at) { @has_bit(other, at) }
+      }
+    }
+
+    @set_bit(hash, depth)
   }
 
   @adds_since_turn += 1
 }
 
+fn Ring.is_due_to_turn(self) -> Bool { @adds_since_turn == @shape.generation }
+
 // Wipes the oldest slice, and makes it the newest.
 fn Ring.turn(edit self) {
+  claim @shape == old @shape and @adds_since_turn == 0
+  claim every hash: u64 { not @has_bit(hash, 0) }
+  claim every hash: u64 {
+    every depth in 1..@shape.slices() {
+      @has_bit(hash, depth) == (old self).has_bit(hash, depth - 1)
+    }
+  }
+
   @newest_slot = @slot_at(@shape.slices() - 1)
   start = @newest_slot * @shape.slice_words
   @words[start..start + @shape.slice_words].fill(0)
@@ -76,13 +109,28 @@ fn Ring.turn(edit self) {
 
 // Returns the depth at which the newest run of slices that all have the hash begins.
 pub fn Ring.find_run(self, hash: u64) -> Size? {
+  claim if result is some(depth) { depth <= @shape.spare and @has_run(hash, depth) }
+  claim every depth in 0..=@shape.spare {
+    if @has_run(hash, depth) { result is some(found) and found <= depth }
+  }
+
   // Each run is tested from its old end, since a miss there rules out every run that starts at or
   // before it. The slices in start..known have the hash already, so no slice is read twice.
   var start = 0, known = 0
   while start <= @shape.spare {
+    invariant 0 <= start <= known < start + @shape.run and known <= @shape.slices()
+    invariant every depth in start..known { @has_bit(hash, depth) }
+    invariant every depth in 0..min(start, @shape.spare + 1) { not @has_run(hash, depth) }
+
     end = start + @shape.run
     var from = end
-    while from > known and @has_bit(hash, from - 1) { from -= 1 }
+    while from > known and @has_bit(hash, from - 1) {
+      invariant known <= from <= end
+      invariant every depth in from..end { @has_bit(hash, depth) }
+
+      from -= 1
+    }
+
     if from == known { return start }
     (start, known) = (from, end)
   }
@@ -91,16 +139,37 @@ pub fn Ring.find_run(self, hash: u64) -> Size? {
 }
 
 // Returns how many adds there have been since the slice at this depth stopped being the newest.
-pub fn Ring.age_at(self, depth: Size) -> Size {
+pub fn Ring.age_at(self, depth: Size) -> Int {
   require depth < @shape.slices()
 
   if depth == 0 { 0 } else { @adds_since_turn + (depth - 1) * @shape.generation }
 }
 
+inline fn Ring.set_bit(edit self, hash: u64, depth: Size) {
+  require depth < @shape.slices()
+  claim identical(self, Ring { ..old self, words: @words })
+  claim @has_bit(hash, depth)
+  claim every other: u64 {
+    every at in 0..@shape.slices() {
+      if (old self).has_bit(other, at) { @has_bit(other, at) }
+    }
+  }
+
+  bit = @shape.bit_for(hash, @slot_at(depth))
+  proof setting_keeps_bits(@words[bit.word], bit.mask)
+  @words[bit.word] |= bit.mask
+}
+
+proof fn setting_keeps_bits(word: u64, added: u64) {
+  claim every mask: u64 {
+    if (word & mask) != 0 { ((word | added) & mask) != 0 }
+  }
+}
+
 inline fn Ring.has_bit(self, hash: u64, depth: Size) -> Bool {
   require depth < @shape.slices()
 
-  bit = @bit_for(hash, depth)
+  bit = @shape.bit_for(hash, @slot_at(depth))
   (@words[bit.word] & bit.mask) != 0
 }
 
@@ -115,13 +184,23 @@ data Bit { word: Size, mask: u64 }
 
 // Each slot scrambles the hash in its own way, so two hashes that share a bit in one slice are no
 // likelier to in the next. The error rate depends on that.
-inline fn Ring.bit_for(self, hash: u64, depth: Size) -> Bit {
-  require depth < @shape.slices()
+inline fn Shape.bit_for(self, hash: u64, slot: Size) -> Bit {
+  require slot < @slices()
+  claim slot * @slice_words <= result.word < (slot + 1) * @slice_words
+  claim result.word < @words() and result.mask != 0
 
-  slot = @slot_at(depth)
   scrambled = splitmix.mix(hash +% u64(slot) *% splitmix.increment)
   Bit {
-    word: slot * @shape.slice_words + Int(scrambled.mul_high(u64(@shape.slice_words))),
+    word: slot * @slice_words + Int(scrambled.mul_high(u64(@slice_words))),
     mask: u64(1) << Int(scrambled & 63),
   }
+}
+
+// Whether the `run` slices from this depth on all have the hash.
+pub spec fn Ring.has_run(self, hash: u64, start: Int) -> Bool {
+  0 <= start <= @shape.spare and every depth in start..start + @shape.run { @has_bit(hash, depth) }
+}
+
+pub spec fn Ring.is_blank(self) -> Bool {
+  every word in @words { word == 0 }
 }
