@@ -10,6 +10,8 @@
 
 pub module
 
+must not panic
+
 import xxh
 import ./error_rate as rates
 import ./ring { Ring }
@@ -23,12 +25,19 @@ pub type Filter {
   seed: u64,
   ring: Ring,
 }
+  claim 1 <= @window <= @ring.shape.spare * @ring.shape.generation
 
 // Makes an empty filter that remembers the last `window` adds, mistakes a new item for an old one
 // with a chance of at most `error_rate`, and allocates at most `max_bytes`. Filters with different
 // seeds make their mistakes on different items.
 pub fn Filter.new(window: Int, error_rate: F64, max_bytes: Int, seed: u64 = 0) -> Filter
     fails Refusal {
+  claim if succeeds {
+    result.window == window and result.bytes() <= max_bytes and result.error_rate() <= error_rate
+  }
+
+  claim if succeeds { result.age_step() <= window.ceil_div(8) }
+
   Filter { window, seed, ring: Ring.new(sizing.choose_shape(window, error_rate, max_bytes)) }
 }
 

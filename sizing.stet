@@ -29,6 +29,10 @@ Refusal is Shown {
 // its slices. So this takes the shortest ring that's at most a quarter larger than the smallest, or
 // a longer one if the limit calls for it.
 pub fn choose_shape(window: Int, target: F64, max_bytes: Int) -> Shape fails Refusal {
+  claim if succeeds {
+    window >= 1 and suits(result, window, target) and result.bytes() <= max_bytes
+  }
+
   if window < 1 { fail :window_not_positive }
   if not (0.0 < target < 1.0) { fail :error_rate_out_of_range }
 
@@ -41,9 +45,13 @@ pub fn choose_shape(window: Int, target: F64, max_bytes: Int) -> Shape fails Ref
 // Cuts the window into more and more generations, and returns the smallest ring for each cut.
 fn candidates(window: Int, target: F64) -> List<Shape> {
   require window >= 1
+  claim every shape in result { suits(shape, window, target) }
 
   var shapes = List<Shape>(), parts = min_generations
   while parts <= ring.max_spare {
+    invariant parts >= min_generations
+    invariant every shape in shapes { suits(shape, window, target) }
+
     if Generation.of(window.ceil_div(parts)) is some(generation) {
       // Rounding the generation up can leave fewer of them to cover the window.
       spare = window.ceil_div(generation)
@@ -61,8 +69,16 @@ fn candidates(window: Int, target: F64) -> List<Shape> {
 
 // Tries each length of run. Of two rings of one size, it keeps the one with the shorter run.
 fn smallest_ring(spare: Spare, generation: Generation, target: F64) -> Shape? {
+  claim if result is some(shape) {
+    shape.spare == spare and shape.generation == generation and meets(shape, target)
+  }
+
   var best: Shape? = none
   for run in 1..=ring.max_run {
+    invariant if best is some(shape) {
+      shape.spare == spare and shape.generation == generation and meets(shape, target)
+    }
+
     words_to_beat = if best is some(shape) { shape.words() } else { ring.max_words + 1 }
     slice_words = Words.of((words_to_beat - 1) / (run + spare)) else break
     largest = Shape { run, spare, generation, slice_words }
@@ -74,6 +90,9 @@ fn smallest_ring(spare: Spare, generation: Generation, target: F64) -> Shape? {
 
 // Finds the smallest slices that still meet the target, by bisection.
 fn shrink(largest: Shape, target: F64) -> Shape {
+  claim result == Shape { ..largest, slice_words: result.slice_words }
+  claim if meets(largest, target) { meets(result, target) }
+
   var best = largest, too_few: Size = 0
   while best.slice_words - too_few > 1 {
     middle = Shape { ..best, slice_words: (too_few + best.slice_words) / 2 }
@@ -84,3 +103,9 @@ fn shrink(largest: Shape, target: F64) -> Shape {
 }
 
 fn meets(shape: Shape, target: F64) -> Bool { error_rate.at_fullest(shape) <= target }
+
+spec fn suits(shape: Shape, window: Int, target: F64) -> Bool {
+  shape.spare * shape.generation >= window
+    and shape.generation <= window.ceil_div(8)
+    and meets(shape, target)
+}
