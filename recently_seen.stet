@@ -25,7 +25,7 @@ pub type Filter {
   seed: u64,
   ring: Ring,
 }
-  claim 1 <= @window <= @ring.shape.spare * @ring.shape.generation
+  claim 1 <= @window <= @reach()
 
 // Makes an empty filter that remembers the last `window` adds, mistakes a new item for an old one
 // with a chance of at most `error_rate`, and allocates at most `max_bytes`. Filters with different
@@ -37,21 +37,62 @@ pub fn Filter.new(window: Int, error_rate: F64, max_bytes: Int, seed: u64 = 0) -
   }
 
   claim if succeeds { result.age_step() <= window.ceil_div(8) }
+  claim if succeeds {
+    every item: [u8] { not result.has(item) }
+  }
 
-  Filter { window, seed, ring: Ring.new(sizing.choose_shape(window, error_rate, max_bytes)) }
+  filter = Filter {
+    window,
+    seed,
+    ring: Ring.new(sizing.choose_shape(window, error_rate, max_bytes)),
+  }
+
+  prove every item: [u8] { not filter.has(item) } by {
+    ring.blank_ring_has_no_run(filter.ring, filter.hash(item))
+  }
+
+  filter
 }
 
 // Remembers the item for a whole window from now, whether or not it was seen before. Either way,
 // every other item grows older by one add.
-pub fn Filter.add(edit self, item: [u8]) { @ring.add(@hash(item)) }
+pub fn Filter.add(edit self, item: [u8]) {
+  claim never allocates
+  claim terminates
+  claim @window == old @window and @reach() == (old self).reach() and @bytes() == (old self).bytes()
+  claim @age(item) == 0
+
+  // Every other item is still seen, and at most one add older, unless it's at the end of the ring.
+  claim every other: [u8] {
+    if (old self).age(other) is some(before) and before < @reach() {
+      @age(other) is some(after) and after <= before + 1
+    }
+  } by {
+    ring.run_survives_add(old @ring, @ring, @hash(other))
+  }
+
+  @ring.add(@hash(item))
+}
 
 // Whether the item seems to have been added lately. False means that it certainly wasn't added
 // within the window.
-pub fn Filter.has(self, item: [u8]) -> Bool { @ring.find_run(@hash(item)) is not none }
+pub fn Filter.has(self, item: [u8]) -> Bool {
+  claim never allocates
+  claim terminates
+  claim result == (@age(item) is not none)
+
+  @ring.find_run(@hash(item)) is not none
+}
 
 // Returns roughly how many adds there have been since the item's latest one, or none if it isn't
 // seen. The answer is never too high, and is usually too low by less than three of `age_step`.
-pub fn Filter.age(self, item: [u8]) -> Int? { @ring.age_at(try @ring.find_run(@hash(item))) }
+pub fn Filter.age(self, item: [u8]) -> Int? {
+  claim never allocates
+  claim terminates
+  claim if result is some(age) { 0 <= age <= @reach() }
+
+  @ring.age_at(try @ring.find_run(@hash(item)))
+}
 
 // Ages are told apart in steps of this many adds. It's at most an eighth of the window, rounded up.
 pub fn Filter.age_step(self) -> Int { @ring.shape.generation }
@@ -67,3 +108,6 @@ pub fn Filter.error_rate(self) -> F64 { rates.at_fullest(@ring.shape) }
 pub fn Filter.forgotten_after(self) -> Int { @ring.shape.slices() * @ring.shape.generation }
 
 fn Filter.hash(self, item: [u8]) -> u64 { xxh.xxh64(item, @seed) }
+
+// The age up to which an item's run is sure to be whole. It's the window, rounded up to a step.
+pub spec fn Filter.reach(self) -> Int { @ring.shape.spare * @ring.shape.generation }

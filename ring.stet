@@ -59,18 +59,7 @@ pub fn Ring.new(shape: Shape) -> Ring {
 // Writes the hash to the newest slices. It does so even if the ring has it already, since the run
 // that's there may be about to lose a slice.
 pub fn Ring.add(edit self, hash: u64) {
-  spec sinks = if (old self).is_due_to_turn() { 1 } else { 0 }
-
-  claim @shape == old @shape
-  claim @adds_since_turn == if (old self).is_due_to_turn() { 1 } else { old @adds_since_turn + 1 }
-  claim @has_run(hash, 0)
-
-  // No other hash loses a bit, except in a slice that's wiped.
-  claim every other: u64 {
-    every depth in 0..@shape.slices() - sinks {
-      if (old self).has_bit(other, depth) { @has_bit(other, depth + sinks) }
-    }
-  }
+  claim @has_run(hash, 0) and @follows(old self)
 
   if @is_due_to_turn() { @turn() }
 
@@ -203,4 +192,47 @@ pub spec fn Ring.has_run(self, hash: u64, start: Int) -> Bool {
 
 pub spec fn Ring.is_blank(self) -> Bool {
   every word in @words { word == 0 }
+}
+
+// Whether this ring is one add later than the other, and no hash has lost a bit on the way, except
+// in a slice that was wiped.
+pub spec fn Ring.follows(self, earlier: Ring) -> Bool {
+  sunk = Int(earlier.is_due_to_turn())
+  @shape == earlier.shape
+    and @adds_since_turn == (if sunk == 1 { 1 } else { earlier.adds_since_turn + 1 })
+    and every hash: u64 {
+      every depth in 0..@shape.slices() - sunk {
+        if earlier.has_bit(hash, depth) { @has_bit(hash, depth + sunk) }
+      }
+    }
+}
+
+pub proof fn blank_ring_has_no_run(ring: Ring, hash: u64) {
+  require ring.is_blank()
+  claim ring.find_run(hash) is none
+
+  prove every depth in 0..ring.shape.slices() { not ring.has_bit(hash, depth) }
+
+  if ring.find_run(hash) is some(depth) { prove not ring.has_bit(hash, depth) }
+}
+
+// A run that isn't at the end of the ring is still whole after an add, and at most one add older.
+pub proof fn run_survives_add(earlier: Ring, later: Ring, hash: u64) {
+  require later.follows(earlier)
+  claim if earlier.find_run(hash) is some(before)
+      and earlier.age_at(before) < earlier.shape.spare * earlier.shape.generation {
+    later.find_run(hash) is some(after) and later.age_at(after) <= earlier.age_at(before) + 1
+  }
+
+  if earlier.find_run(hash) is some(before)
+      and earlier.age_at(before) < earlier.shape.spare * earlier.shape.generation {
+    depth = before + Int(earlier.is_due_to_turn())
+    prove depth <= later.shape.spare
+    prove every at in depth..depth + later.shape.run { later.has_bit(hash, at) } by {
+      prove earlier.has_bit(hash, at - depth + before)
+    }
+
+    prove later.has_run(hash, depth)
+    prove later.age_at(depth) <= earlier.age_at(before) + 1
+  }
 }
