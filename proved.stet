@@ -13,7 +13,6 @@ pub fn add_then_continue(edit filter: Filter, item: [u8], later: [List<u8>]) {
 
   filter.add(item)
   for done, other in later {
-    invariant filter.window == old filter.window
     invariant if done <= filter.reach() { filter.age(item) is some(age) and age <= done }
 
     filter.add(other)

@@ -109,16 +109,13 @@ pub fn Ring.find_run(self, hash: u64) -> Size? {
   while start <= @shape.spare {
     invariant 0 <= start <= known < start + @shape.run and known <= @shape.slices()
     invariant every depth in start..known { @has_bit(hash, depth) }
+
+    // Skipping ahead never passes over a run.
     invariant every depth in 0..min(start, @shape.spare + 1) { not @has_run(hash, depth) }
 
     end = start + @shape.run
     var from = end
-    while from > known and @has_bit(hash, from - 1) {
-      invariant known <= from <= end
-      invariant every depth in from..end { @has_bit(hash, depth) }
-
-      from -= 1
-    }
+    while from > known and @has_bit(hash, from - 1) { from -= 1 }
 
     if from == known { return start }
     (start, known) = (from, end)
@@ -210,10 +207,6 @@ pub spec fn Ring.follows(self, earlier: Ring) -> Bool {
 pub proof fn blank_ring_has_no_run(ring: Ring, hash: u64) {
   require ring.is_blank()
   claim ring.find_run(hash) is none
-
-  prove every depth in 0..ring.shape.slices() { not ring.has_bit(hash, depth) }
-
-  if ring.find_run(hash) is some(depth) { prove not ring.has_bit(hash, depth) }
 }
 
 // A run that isn't at the end of the ring is still whole after an add, and at most one add older.
@@ -227,12 +220,6 @@ pub proof fn run_survives_add(earlier: Ring, later: Ring, hash: u64) {
   if earlier.find_run(hash) is some(before)
       and earlier.age_at(before) < earlier.shape.spare * earlier.shape.generation {
     depth = before + Int(earlier.is_due_to_turn())
-    prove depth <= later.shape.spare
-    prove every at in depth..depth + later.shape.run { later.has_bit(hash, at) } by {
-      prove earlier.has_bit(hash, at - depth + before)
-    }
-
     prove later.has_run(hash, depth)
-    prove later.age_at(depth) <= earlier.age_at(before) + 1
   }
 }

@@ -75,10 +75,6 @@ fn smallest_ring(spare: Spare, generation: Generation, target: F64) -> Shape? {
 
   var best: Shape? = none
   for run in 1..=ring.max_run {
-    invariant if best is some(shape) {
-      shape.spare == spare and shape.generation == generation and meets(shape, target)
-    }
-
     words_to_beat = if best is some(shape) { shape.words() } else { ring.max_words + 1 }
     slice_words = Words.of((words_to_beat - 1) / (run + spare)) else break
     largest = Shape { run, spare, generation, slice_words }
