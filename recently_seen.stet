@@ -98,7 +98,11 @@ pub fn Filter.age(self, item: [u8]) -> Int? {
 pub fn Filter.age_step(self) -> Int { @ring.shape.generation }
 
 // The memory that the filter allocated when it was made. It never allocates again.
-pub fn Filter.bytes(self) -> Int { @ring.shape.bytes() }
+pub fn Filter.bytes(self) -> Int {
+  claim result == 8 * @ring.words_held()
+
+  @ring.shape.bytes()
+}
 
 // The highest chance that a new item is reported as seen. It's at most what was asked for.
 pub fn Filter.error_rate(self) -> F64 { rates.at_fullest(@ring.shape) }

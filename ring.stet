@@ -187,6 +187,8 @@ pub spec fn Ring.has_run(self, hash: u64, start: Int) -> Bool {
   0 <= start <= @shape.spare and every depth in start..start + @shape.run { @has_bit(hash, depth) }
 }
 
+pub spec fn Ring.words_held(self) -> Int { @words.size }
+
 pub spec fn Ring.is_blank(self) -> Bool {
   every word in @words { word == 0 }
 }
