@@ -15,3 +15,16 @@
 5. New items are mistaken for old ones no more often than my target, even when the filter is fullest.
 6. An old item is forgotten in the end, without my ever clearing the filter.
 7. An item is never reported as older than it is.
+
+## Other rules
+- `max_bytes` and `bytes()` count the ring. They leave out the Filter's own few numbers, and the
+  allocator's rounding.
+- All of the memory is taken, and written to, when the filter is made. If `max_bytes` allows more
+  than the machine has, the program runs out of memory there, and gets no refusal.
+- Given room, a filter takes up to a quarter more than the least memory, since that makes lookups
+  faster. With a tighter limit it's smaller and slower, and keeps the same promises.
+- The least memory is that of the best ring that the search tries. It tries lengths about an eighth
+  apart, and only rings that cut the window into eighths or finer.
+- Hashes have 64 bits, so an error rate near or under `window` / 2^64 is `:out_of_reach`. So is a
+  ring of over 256 TiB.
+- The same settings, seed and items always give the same answers.
