@@ -73,7 +73,7 @@ Those are means. Once in every `age_step()` adds, an add also wipes one slice of
 
 ## What's only tested
 - That `error_rate()` is the true rate. The formula takes the hash to be as good as random, and is
-  compared with exact chances on small rings and with the mistakes counted on real streams.
+  compared with exact chances on small rings and with the mistakes counted on long streams.
 - That settings which can fit are accepted, and that a refusal gives the right reason and size.
 - That ages are close, that items fade, and that nothing is left of one after `forgotten_after()`.
 - That the process itself doesn't grow over ten million adds (test/long_stream.stet).
