@@ -20,6 +20,54 @@ test "an item is seen once it's added, and asking doesn't add it" {
   expect filter.has(item) and not filter.has("order-18")
 }
 
+test "an item that differs in one bit, wherever it is, is a new item" {
+  var filter = Filter.new(100, 1e-12, plenty)
+  size = each(1, 8, 17, 32, 33, 100, 300, 70_000)
+  var item = List.filled(size, u8('a'))
+  filter.add(item)
+
+  // This tries every byte of all but the longest.
+  for at in 0..size {
+    if size > 300 and at % 9999 != 0 and at != size - 1 { continue }
+    for bit in 0..8 {
+      item[at] ^= u8(1) << bit
+      expect not filter.has(item)
+      item[at] ^= u8(1) << bit
+    }
+  }
+
+  expect filter.has(item)
+}
+
+test "an item that's only padded, cut short or reordered is a new item" {
+  var filter = Filter.new(100, 1e-12, plenty)
+  filter.add("order-12")
+  other = each("order-12\0", "\0order-12", "order-12 ", " order-12", "order-1", "order-21", "")
+  expect not filter.has(other)
+}
+
+test "ids that share a long prefix or suffix are mistaken no more often than the target" {
+  shared = "tenants/4f1c2a9e-77b0-4c55-9d1e-0a6b3c8d2e71/topics/orders/partitions/0007/"
+  (prefix, suffix) = each((shared, ""), ("", shared), (shared, shared))
+  var filter = Filter.new(1000, 0.01, plenty), mistakes = 0
+  for n in 0..30_000 {
+    item = "{prefix}{n}{suffix}"
+    mistakes += Int(filter.has(item))
+    filter.add(item)
+  }
+
+  expect mistakes <= 300
+}
+
+// The error rate counts on all 64 bits. These values are the reference implementation's.
+test "an item's hash is the whole of its XXH64" {
+  filter = Filter.new(1, 0.5, plenty)
+  expect filter.hash("") == 0xef46_db37_51d8_e999
+  expect filter.hash("abc") == 0x44bc_2cf5_ad77_0999
+  expect filter.hash("Nobody inspects the spammish repetition") == 0xfbce_a83c_8a37_8bf1
+  expect Filter.new(1, 0.5, plenty, seed: 2_654_435_761).hash("") == 0xac75_fda2_929b_17ef
+}
+
 test "the whole window is seen after every add" {
   window = each(1, 2, 7, 8, 9, 64, 100)
   var filter = Filter.new(window, each(0.5, 1e-6), plenty)
