@@ -1,3 +1,5 @@
+import ./sizing
+
 // Adds up the chance of every pattern of agreeing slices that has a run in it.
 fn exact_chance(shape: Shape) -> F64 {
   stays_clear = 1.0 - 1.0 / F64(64 * shape.slice_words)
@@ -19,6 +21,24 @@ fn exact_chance(shape: Shape) -> F64 {
   total
 }
 
+// Works out the same chance a slice at a time, which is quick enough for the longest rings.
+fn exact_chance_by_streaks(shape: Shape) -> F64 {
+  log_stays_clear = (-1.0 / F64(64 * shape.slice_words)).log1p()
+
+  // streaks[n] is the chance that there's been no run yet, and that just the last n slices agree.
+  var streaks = List.filled(shape.run, 0.0), total = 0.0
+  streaks[0] = 1.0
+  for depth in 0..shape.run + shape.spare {
+    fill = -(log_stays_clear * F64(min(depth + 1, shape.run) * shape.generation)).expm1()
+    no_run_yet = 1.0 - total
+    total += streaks[shape.run - 1] * fill
+    for n in reverse 1..shape.run { streaks[n] = streaks[n - 1] * fill }
+    streaks[0] = no_run_yet * (1.0 - fill)
+  }
+
+  total
+}
+
 test "the bound is never under the exact chance, and is close to it where that's small" {
   shape = Shape {
     run: each(1..=4),
@@ -29,11 +49,40 @@ test "the bound is never under the exact chance, and is close to it where that's
 
   exact = exact_chance(shape)
   bound = at_fullest(shape)
+  expect (exact_chance_by_streaks(shape) - exact).abs() <= exact * 1e-9
   expect bound >= exact * (1.0 - 1e-9)
   if exact < 0.1 { expect bound <= exact * 1.05 }
 
   // Such a ring has no room for two separate runs.
   if shape.spare <= shape.run { expect bound <= exact * (1.0 + 1e-9) + 1e-15 }
+}
+
+test "the bound is never under the exact chance on a long ring, or on huge slices" {
+  run = each(1, 7, 24, ring.max_run)
+  generation = each(1, 3000, 1 << 30)
+
+  // These leave a slice nearly two thirds full, two fifths full, and almost empty.
+  bits_per_add = each(1, 2, 40)
+  slice_words = (run * generation * bits_per_add).ceil_div(64)
+  shape = Shape { run, spare: each(8, 330, ring.max_spare), generation, slice_words }
+  expect at_fullest(shape) >= exact_chance_by_streaks(shape) * (1.0 - 1e-9)
+}
+
+fn tightest_shape(window: Int, target: F64) -> Shape {
+  sizing.choose_shape(window, target, 0) catch :needs_more_memory(least) {
+    sizing.choose_shape(window, target, least)
+  }
+}
+
+test "a chosen ring's exact chance meets the target, and the bound is close to it" {
+  window = each(1, 100, 1_000_000, 100_000_000)
+  target = each(0.01, 1e-6, 1e-9)
+  for shape in [tightest_shape(window, target), sizing.choose_shape(window, target, 1 << 40)] {
+    same_hash = F64((shape.run + shape.spare) * shape.generation) * F64(2).powi(-64)
+    exact = exact_chance_by_streaks(shape) + same_hash
+    expect exact <= target
+    expect exact * (1.0 - 1e-9) <= at_fullest(shape) <= exact * 1.01
+  }
 }
 
 test "the largest slices still leave the chance that two items have the same hash" {
