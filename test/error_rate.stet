@@ -1,0 +1,58 @@
+// Counts a full filter's mistakes at targets too small for a test to reach, both with room to spare
+// and in the least memory, which gives the longest rings.
+
+import recently_seen { Filter }
+
+data Case { window: Int, target: F64, is_tight: Bool, lookups: Int }
+
+// A lookup on a long ring is slow, so the tight cases have fewer. These expect about 20, 10, 40 and
+// 1,000 mistakes, and the last expects none.
+const cases = [
+  Case { window: 1_000_000, target: 1e-6, is_tight: false, lookups: 20_000_000 },
+  Case { window: 1_000_000, target: 1e-6, is_tight: true, lookups: 10_000_000 },
+  Case { window: 4000, target: 1e-5, is_tight: true, lookups: 4_000_000 },
+  Case { window: 100_000, target: 1e-3, is_tight: true, lookups: 1_000_000 },
+  Case { window: 1_000_000, target: 1e-12, is_tight: false, lookups: 2_000_000 },
+]
+
+// Slices fill unevenly, so the lookups are spread over the ends of this many generations.
+const rounds = 50
+
+data Broken { promise: Text }
+
+fn id(n: Int) -> [u8; 8] { u64(n).le_bytes() }
+
+fn filter_for(case: Case) -> Filter {
+  if not case.is_tight {
+    return Filter.new(case.window, case.target, max_bytes: 1 << 30)
+  }
+
+  // The refusal says what the least memory is.
+  Filter.new(case.window, case.target, max_bytes: 0) catch :needs_more_memory(least) {
+    Filter.new(case.window, case.target, max_bytes: least)
+  }
+}
+
+fn measure(case: Case) {
+  var filter = filter_for(case), mistakes = 0, added = filter.forgotten_after()
+  for n in 0..added { filter.add(id(n)) }
+
+  per_round = case.lookups / rounds
+  for round in 0..rounds {
+    for n in added..added + filter.age_step() { filter.add(id(n)) }
+    added += filter.age_step()
+
+    first_new = (1 << 40) + round * per_round
+    for n in first_new..first_new + per_round { mistakes += Int(filter.has(id(n))) }
+  }
+
+  expected = filter.error_rate() * F64(case.lookups)
+  Console.print("{case}: {mistakes} mistakes, and {expected.to_fixed(1)} expected")
+  if (F64(mistakes) - expected).abs() > 4.0 * expected.sqrt() {
+    fail Broken { promise: "mistakes are within four standard deviations of the stated rate" }
+  }
+}
+
+fn main() {
+  for case in cases { measure(case) }
+}
