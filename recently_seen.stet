@@ -68,7 +68,7 @@ pub fn Filter.add(edit self, item: [u8]) {
       @age(other) is some(after) and after <= before + 1
     }
   } by {
-    ring.run_survives_add(old @ring, @ring, @hash(other))
+    ring.run_survives_add(old @ring, @ring, @hash(item), @hash(other))
   }
 
   @ring.add(@hash(item))

@@ -59,16 +59,18 @@ pub fn Ring.new(shape: Shape) -> Ring {
 // Writes the hash to the newest slices. It does so even if the ring has it already, since the run
 // that's there may be about to lose a slice.
 pub fn Ring.add(edit self, hash: u64) {
-  claim @has_run(hash, 0) and @follows(old self)
+  claim @has_run(hash, 0) and @follows(old self, hash)
 
   if @is_due_to_turn() { @turn() }
 
   spec before = self
   for depth in 0..@shape.run {
+    // This follows from the next invariant, but the proof is much quicker with it.
     invariant every done in 0..depth { @has_bit(hash, done) }
     invariant every other: u64 {
       every at in 0..@shape.slices() {
-        if before.has_bit(other, at) { @has_bit(other, at) }
+        @has_bit(other, at)
+          == (before.has_bit(other, at) or (at < depth and before.shares_bit(hash, other, at)))
       }
     }
 
@@ -83,6 +85,7 @@ fn Ring.is_due_to_turn(self) -> Bool { @adds_since_turn == @shape.generation }
 // Wipes the oldest slice, and makes it the newest.
 fn Ring.turn(edit self) {
   claim @shape == old @shape and @adds_since_turn == 0
+  claim @newest_slot == (old self).slot_at(@shape.slices() - 1)
   claim every hash: u64 { not @has_bit(hash, 0) }
   claim every hash: u64 {
     every depth in 1..@shape.slices() {
@@ -134,23 +137,28 @@ pub fn Ring.age_at(self, depth: Size) -> Int {
 inline fn Ring.set_bit(edit self, hash: u64, depth: Size) {
   require depth < @shape.slices()
   claim identical(self, Ring { ..old self, words: @words })
-  claim @has_bit(hash, depth)
   claim every other: u64 {
     every at in 0..@shape.slices() {
-      if (old self).has_bit(other, at) { @has_bit(other, at) }
+      @has_bit(other, at)
+        == ((old self).has_bit(other, at) or (at == depth and @shares_bit(hash, other, at)))
     }
   }
 
   bit = @shape.bit_for(hash, @slot_at(depth))
-  proof setting_keeps_bits(@words[bit.word], bit.mask)
+  proof setting_changes_one_bit(@words[bit.word], bit.mask)
   @words[bit.word] |= bit.mask
 }
 
-proof fn setting_keeps_bits(word: u64, added: u64) {
+proof fn setting_changes_one_bit(word: u64, added: u64) {
+  require is_one_bit(added)
   claim every mask: u64 {
-    if (word & mask) != 0 { ((word | added) & mask) != 0 }
+    if is_one_bit(mask) {
+      (((word | added) & mask) != 0) == ((word & mask) != 0 or mask == added)
+    }
   }
 }
+
+spec fn is_one_bit(mask: u64) -> Bool { mask != 0 and (mask & (mask -% 1)) == 0 }
 
 inline fn Ring.has_bit(self, hash: u64, depth: Size) -> Bool {
   require depth < @shape.slices()
@@ -173,7 +181,7 @@ data Bit { word: Size, mask: u64 }
 inline fn Shape.bit_for(self, hash: u64, slot: Size) -> Bit {
   require slot < @slices()
   claim slot * @slice_words <= result.word < (slot + 1) * @slice_words
-  claim result.word < @words() and result.mask != 0
+  claim result.word < @words() and is_one_bit(result.mask)
 
   scrambled = splitmix.mix(hash +% u64(slot) *% splitmix.increment)
   Bit {
@@ -193,15 +201,24 @@ pub spec fn Ring.is_blank(self) -> Bool {
   every word in @words { word == 0 }
 }
 
-// Whether this ring is one add later than the other, and no hash has lost a bit on the way, except
-// in a slice that was wiped.
-pub spec fn Ring.follows(self, earlier: Ring) -> Bool {
+// Whether the two hashes fall on the same bit of the slice at this depth.
+pub spec fn Ring.shares_bit(self, a: u64, b: u64, depth: Int) -> Bool {
+  0 <= depth < @shape.slices()
+    and @shape.bit_for(a, @slot_at(depth)) == @shape.bit_for(b, @slot_at(depth))
+}
+
+// Whether this ring is the other one after an add. If it turned, each slice has sunk by one and the
+// newest began empty. The only new bits are the added hash's, in the newest `run` slices.
+pub spec fn Ring.follows(self, earlier: Ring, added: u64) -> Bool {
   sunk = Int(earlier.is_due_to_turn())
   @shape == earlier.shape
     and @adds_since_turn == (if sunk == 1 { 1 } else { earlier.adds_since_turn + 1 })
+    and @newest_slot == earlier.slot_at(if sunk == 1 { @shape.slices() - 1 } else { 0 })
     and every hash: u64 {
-      every depth in 0..@shape.slices() - sunk {
-        if earlier.has_bit(hash, depth) { @has_bit(hash, depth + sunk) }
+      every depth in 0..@shape.slices() {
+        @has_bit(hash, depth)
+          == ((depth >= sunk and earlier.has_bit(hash, depth - sunk))
+            or (depth < @shape.run and @shares_bit(added, hash, depth)))
       }
     }
 }
@@ -212,8 +229,8 @@ pub proof fn blank_ring_has_no_run(ring: Ring, hash: u64) {
 }
 
 // A run that isn't at the end of the ring is still whole after an add, and at most one add older.
-pub proof fn run_survives_add(earlier: Ring, later: Ring, hash: u64) {
-  require later.follows(earlier)
+pub proof fn run_survives_add(earlier: Ring, later: Ring, added: u64, hash: u64) {
+  require later.follows(earlier, added)
   claim if earlier.find_run(hash) is some(before)
       and earlier.age_at(before) < earlier.shape.spare * earlier.shape.generation {
     later.find_run(hash) is some(after) and later.age_at(after) <= earlier.age_at(before) + 1
