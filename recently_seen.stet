@@ -24,8 +24,13 @@ pub type Filter {
   pub readonly window: Int,
   seed: u64,
   ring: Ring,
+  // The hashes of the latest adds, newest first. Only proofs have this, and it takes no memory.
+  latest: ProofOnly<List<u64>> = proof_only([]),
 }
   claim 1 <= @window <= @reach()
+
+  // The ring has the bits of the last `forgotten_after()` adds at most, and no others.
+  claim @latest.size <= @forgotten_after() and @ring.holds_just(@latest)
 
 // Makes an empty filter that remembers the last `window` adds, mistakes a new item for an old one
 // with a chance of at most `error_rate`, and allocates at most `max_bytes`. Filters with different
@@ -37,6 +42,7 @@ pub fn Filter.new(window: Int, error_rate: F64, max_bytes: Int, seed: u64 = 0) -
   }
 
   claim if succeeds { result.age_step() <= window.ceil_div(8) }
+  claim if succeeds { result.seed == seed and result.latest.size == 0 }
   claim if succeeds {
     every item: [u8] { not result.has(item) }
   }
@@ -61,6 +67,8 @@ pub fn Filter.add(edit self, item: [u8]) {
   claim terminates
   claim @window == old @window and @reach() == (old self).reach() and @bytes() == (old self).bytes()
   claim @age(item) == 0
+  claim @seed == old @seed and @ring.follows(old @ring, @full_hash(item))
+  claim @latest == @ring.shape.latest_after(old @latest, @full_hash(item))
 
   // Every other item is still seen, and at most one add older, unless it's at the end of the ring.
   claim every other: [u8] {
@@ -71,7 +79,10 @@ pub fn Filter.add(edit self, item: [u8]) {
     ring.run_survives_add(old @ring, @ring, @hash(item), @hash(other))
   }
 
-  @ring.add(@hash(item))
+  hash = @hash(item)
+  @ring.add(hash)
+  proof ring.add_keeps_just_the_latest(old @ring, @ring, @latest, hash)
+  @latest = proof_only(@ring.shape.latest_after(@latest, hash))
 }
 
 // Whether the item seems to have been added lately. False means that it certainly wasn't added
@@ -91,6 +102,18 @@ pub fn Filter.age(self, item: [u8]) -> Int? {
   claim terminates
   claim if result is some(age) { 0 <= age <= @reach() }
 
+  // It's the age of the newest run in which the latest adds wrote all of the item's bits.
+  claim if result is some(age) {
+    any start in 0..=@ring.shape.spare {
+      @run_was_written(item, start) and age == @ring.adds_above(start)
+    }
+  }
+
+  claim every start in 0..=@ring.shape.spare {
+    if @run_was_written(item, start) { result is some(age) and age <= @ring.adds_above(start) }
+  }
+
+  proof ring.runs_are_those_written(@ring, @latest, @hash(item))
   @ring.age_at(try @ring.find_run(@hash(item)))
 }
 
@@ -111,7 +134,18 @@ pub fn Filter.error_rate(self) -> F64 { rates.at_fullest(@ring.shape) }
 // Between the window and this, it grows less and less likely to be reported.
 pub fn Filter.forgotten_after(self) -> Int { @ring.shape.slices() * @ring.shape.generation }
 
-fn Filter.hash(self, item: [u8]) -> u64 { xxh.xxh64(item, @seed) }
+fn Filter.hash(self, item: [u8]) -> u64 {
+  claim result == @full_hash(item)
+
+  xxh.xxh64(item, @seed)
+}
 
 // The age up to which an item's run is sure to be whole. It's the window, rounded up to a step.
 pub spec fn Filter.reach(self) -> Int { @ring.shape.spare * @ring.shape.generation }
+
+// The claims hash an item for themselves, so that they'd notice if `hash` left out any of it.
+spec fn Filter.full_hash(self, item: [u8]) -> u64 { xxh.xxh64_spec(item, @seed) }
+
+spec fn Filter.run_was_written(self, item: [u8], start: Int) -> Bool {
+  @ring.run_was_written(@latest, @full_hash(item), start)
+}

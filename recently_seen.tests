@@ -107,7 +107,7 @@ test "nothing is left of an item once it's forgotten" {
     second.add("steady {n % 2}")
   }
 
-  expect first == second
+  expect first.ring == second.ring
 }
 
 test "items fade gradually once they leave the window" {

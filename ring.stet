@@ -130,6 +130,7 @@ pub fn Ring.find_run(self, hash: u64) -> Size? {
 // Returns how many adds there have been since the slice at this depth stopped being the newest.
 pub fn Ring.age_at(self, depth: Size) -> Int {
   require depth < @shape.slices()
+  claim result == @adds_above(depth)
 
   if depth == 0 { 0 } else { @adds_since_turn + (depth - 1) * @shape.generation }
 }
@@ -179,7 +180,8 @@ data Bit { word: Size, mask: u64 }
 // Each slot scrambles the hash in its own way, so two hashes that share a bit in one slice are no
 // likelier to in the next. The error rate depends on that.
 inline fn Shape.bit_for(self, hash: u64, slot: Size) -> Bit {
-  require slot < @slices()
+  require slot < @slices() and @words() <= Size.largest()
+  claim never panics
   claim slot * @slice_words <= result.word < (slot + 1) * @slice_words
   claim result.word < @words() and is_one_bit(result.mask)
 
@@ -221,6 +223,90 @@ pub spec fn Ring.follows(self, earlier: Ring, added: u64) -> Bool {
             or (depth < @shape.run and @shares_bit(added, hash, depth)))
       }
     }
+}
+
+// How many of the latest adds came after the slice at this depth stopped being the newest.
+pub spec fn Ring.adds_above(self, depth: Int) -> Int {
+  if depth <= 0 { 0 } else { @adds_since_turn + (depth - 1) * @shape.generation }
+}
+
+// Whether the hash shares its bit in this slice with one of the adds that the slice took. Those
+// were made while it was one of the newest `run`. `latest` has the adds' hashes, newest first.
+pub spec fn Ring.was_written(self, latest: [u64], hash: u64, depth: Int) -> Bool {
+  opaque
+  any age in @adds_above(depth + 1 - @shape.run)..min(@adds_above(depth + 1), latest.size) {
+    @shares_bit(latest[age], hash, depth)
+  }
+}
+
+// Whether that's so of all the `run` slices from this depth on.
+pub spec fn Ring.run_was_written(self, latest: [u64], hash: u64, start: Int) -> Bool {
+  every depth in start..start + @shape.run { @was_written(latest, hash, depth) }
+}
+
+// Whether the ring has the bits that these adds wrote, and no others.
+pub spec fn Ring.holds_just(self, latest: [u64]) -> Bool {
+  every hash: u64 {
+    every depth in 0..@shape.slices() { @has_bit(hash, depth) == @was_written(latest, hash, depth) }
+  }
+}
+
+// The hashes that a ring of this shape can still hold after one more add, newest first.
+pub spec fn Shape.latest_after(self, latest: [u64], added: u64) -> [u64] {
+  [added] + latest[..min(latest.size, @slices() * @generation - 1)]
+}
+
+pub proof fn add_keeps_just_the_latest(earlier: Ring, later: Ring, latest: [u64], added: u64) {
+  require earlier.holds_just(latest) and later.follows(earlier, added)
+  claim later.holds_just(earlier.shape.latest_after(latest, added))
+
+  next = earlier.shape.latest_after(latest, added)
+  prove every hash: u64 {
+    every depth in 0..later.shape.slices() {
+      later.has_bit(hash, depth) == later.was_written(next, hash, depth)
+    }
+  } by {
+    slice_after_add(earlier, later, latest, added, hash, depth)
+  }
+}
+
+proof fn slice_after_add(
+  earlier: Ring,
+  later: Ring,
+  latest: [u64],
+  added: u64,
+  hash: u64,
+  depth: Int,
+) {
+  require later.follows(earlier, added) and 0 <= depth < later.shape.slices()
+
+  spec sunk = Int(earlier.is_due_to_turn())
+  spec next = earlier.shape.latest_after(latest, added)
+  claim later.was_written(next, hash, depth)
+    == ((depth >= sunk and earlier.was_written(latest, hash, depth - sunk))
+      or (depth < later.shape.run and later.shares_bit(added, hash, depth)))
+
+  run = later.shape.run
+  prove later.adds_above(depth + 1) == earlier.adds_above(depth - sunk + 1) + 1
+  prove later.adds_above(depth + 1) <= later.shape.slices() * later.shape.generation
+  prove later.adds_above(depth + 1 - run)
+    == if depth < run { 0 } else { earlier.adds_above(depth - sunk + 1 - run) + 1 }
+  prove if depth >= sunk { later.slot_at(depth) == earlier.slot_at(depth - sunk) }
+  prove next[0] == added
+  prove every age in 1..next.size { next[age] == latest[age - 1] }
+  prove every age in 0..next.size - 1 { next[age + 1] == latest[age] }
+}
+
+pub proof fn runs_are_those_written(ring: Ring, latest: [u64], hash: u64) {
+  require ring.holds_just(latest)
+  claim every start in 0..=ring.shape.spare {
+    ring.has_run(hash, start) == ring.run_was_written(latest, hash, start)
+  }
+}
+
+pub proof fn blank_ring_holds_nothing(ring: Ring) {
+  require ring.is_blank()
+  claim ring.holds_just([])
 }
 
 pub proof fn blank_ring_has_no_run(ring: Ring, hash: u64) {
