@@ -1,4 +1,4 @@
-// The package's promise about a whole stream. This file is only here for its proof.
+// The package's promises about a whole stream. This file is only here for its proofs.
 
 import ./recently_seen { Filter }
 
@@ -17,4 +17,43 @@ pub fn add_then_continue(edit filter: Filter, item: [u8], later: [List<u8>]) {
 
     filter.add(other)
   }
+}
+
+// Runs a filter through two streams that have different pasts of the same length, and then the same
+// items. It can start in any state.
+pub fn diverge_then_continue(
+  start: Filter,
+  pasts: [(List<u8>, List<u8>)],
+  later: [List<u8>],
+) -> (Filter, Filter) {
+  // After `forgotten_after()` more adds, no answer depends on what those pasts were.
+  claim if later.size >= start.forgotten_after() {
+    every item: [u8] {
+      result.0.age(item) == result.1.age(item) and result.0.has(item) == result.1.has(item)
+    }
+  }
+
+  var first = copy start, second = copy start
+  for (one, another) in pasts {
+    invariant first.is_in_step_with(second) and first.forgotten_after() == start.forgotten_after()
+
+    first.add(one)
+    second.add(another)
+  }
+
+  for done, item in later {
+    invariant first.is_in_step_with(second) and first.forgotten_after() == start.forgotten_after()
+    invariant first.has_same_latest(second, done)
+
+    first.add(item)
+    second.add(item)
+  }
+
+  prove every item: [u8] {
+    if later.size >= start.forgotten_after() { first.age(item) == second.age(item) }
+  } by {
+    recently_seen.same_latest_same_answer(first, second, item)
+  }
+
+  (first, second)
 }

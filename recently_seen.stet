@@ -149,3 +149,25 @@ spec fn Filter.full_hash(self, item: [u8]) -> u64 { xxh.xxh64_spec(item, @seed) 
 spec fn Filter.run_was_written(self, item: [u8], start: Int) -> Bool {
   @ring.run_was_written(@latest, @full_hash(item), start)
 }
+
+// Whether the two have the same settings, and are at the same point in a lap of their rings.
+internal spec fn Filter.is_in_step_with(self, other: Filter) -> Bool {
+  @seed == other.seed and @ring.is_in_step_with(other.ring)
+}
+
+// Whether their last `count` adds were the same, as far back as the filters go.
+internal spec fn Filter.has_same_latest(self, other: Filter, count: Int) -> Bool {
+  kept = min(count, @forgotten_after())
+  kept <= @latest.size
+    and kept <= other.latest.size
+    and every age in 0..kept { @latest[age] == other.latest[age] }
+}
+
+internal proof fn same_latest_same_answer(a: Filter, b: Filter, item: [u8]) {
+  require a.is_in_step_with(b) and a.has_same_latest(b, a.forgotten_after())
+  claim a.age(item) == b.age(item)
+
+  prove a.latest == b.latest
+
+  ring.same_latest_same_run(a.ring, b.ring, a.latest, a.hash(item))
+}

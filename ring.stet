@@ -256,6 +256,27 @@ pub spec fn Shape.latest_after(self, latest: [u64], added: u64) -> [u64] {
   [added] + latest[..min(latest.size, @slices() * @generation - 1)]
 }
 
+pub spec fn Ring.is_in_step_with(self, other: Ring) -> Bool {
+  @shape == other.shape
+    and @newest_slot == other.newest_slot
+    and @adds_since_turn == other.adds_since_turn
+}
+
+pub proof fn same_latest_same_run(a: Ring, b: Ring, latest: [u64], hash: u64) {
+  require a.is_in_step_with(b) and a.holds_just(latest) and b.holds_just(latest)
+  claim a.find_run(hash) == b.find_run(hash)
+
+  prove every depth in 0..a.shape.slices() {
+    a.was_written(latest, hash, depth) == b.was_written(latest, hash, depth)
+  } by {
+    unfold a.was_written(latest, hash, depth)
+    unfold b.was_written(latest, hash, depth)
+  }
+
+  prove every depth in 0..a.shape.slices() { a.has_bit(hash, depth) == b.has_bit(hash, depth) }
+  prove every start in 0..=a.shape.spare { a.has_run(hash, start) == b.has_run(hash, start) }
+}
+
 pub proof fn add_keeps_just_the_latest(earlier: Ring, later: Ring, latest: [u64], added: u64) {
   require earlier.holds_just(latest) and later.follows(earlier, added)
   claim later.holds_just(earlier.shape.latest_after(latest, added))
