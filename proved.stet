@@ -11,8 +11,21 @@ pub fn add_then_continue(edit filter: Filter, item: [u8], later: [List<u8>]) {
   // It's never reported as older than it is, whether or not it's within the window.
   claim if filter.age(item) is some(age) { age <= later.size }
 
+  // Its age is too low by less than a step, unless one of the adds that are young enough to have
+  // given it that age has hit its bit, in the one slice that the age stands for.
+  claim if filter.age(item) is some(age) and later.size - age >= filter.age_step() {
+    any other in later[later.size - age - filter.age_step()..] {
+      filter.collides_at(age, other, item)
+    }
+  } by {
+    if filter.age(item) is some(found) {
+      recently_seen.low_age_has_a_cause(filter, item, later, found)
+    }
+  }
+
   filter.add(item)
   for done, other in later {
+    invariant filter.was_last_given(later[..done])
     invariant if done <= filter.reach() { filter.age(item) is some(age) and age <= done }
 
     filter.add(other)

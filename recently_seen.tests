@@ -2,6 +2,13 @@ const plenty = 1 << 30
 
 fn id(n: Int) -> [u8; 8] { u64(n).le_bytes() }
 
+// The least memory gives the longest rings and the fullest slices.
+fn tightest(window: Int, target: F64) -> Filter {
+  Filter.new(window, target, 0) catch :needs_more_memory(least) {
+    Filter.new(window, target, least)
+  }
+}
+
 fn add_ids(edit filter: Filter, from: Int, count: Int) {
   for n in from..from + count { filter.add(id(n)) }
 }
@@ -164,7 +171,13 @@ test "an age counts the adds since the item's latest one" {
 }
 
 test "ages are never too high, and are usually within three steps" {
-  var filter = Filter.new(4000, each(0.1, 1e-3, 1e-9), plenty)
+  target = each(0.1, 1e-3, 1e-9)
+  var filter = if each(false, true) {
+    tightest(4000, target)
+  } else {
+    Filter.new(4000, target, plenty)
+  }
+
   added = each(4000, 12_345)
   add_ids(edit filter, 0, added)
 
