@@ -1,4 +1,4 @@
-// The package's promises about a whole stream. This file is only here for its proofs.
+// The package's promises about several calls. This file is only here for its proofs.
 
 import ./recently_seen { Filter }
 
@@ -69,4 +69,24 @@ pub fn diverge_then_continue(
   }
 
   (first, second)
+}
+
+// Asks for the same window and error rate twice, with any two limits.
+pub proof fn ask_again(window: Int, error_rate: F64, first_limit: Int, second_limit: Int) {
+  // The size in a refusal is the least that's accepted.
+  claim if Filter.new(window, error_rate, first_limit) fails :needs_more_memory(least) {
+    (Filter.new(window, error_rate, second_limit) succeeds) == (second_limit >= least)
+  }
+
+  // However much room there is, a filter takes at most a quarter more than that.
+  claim if Filter.new(window, error_rate, first_limit) fails :needs_more_memory(least) {
+    if Filter.new(window, error_rate, second_limit) returns filter {
+      filter.bytes() <= least + least / 4
+    }
+  }
+
+  // No limit helps settings that are out of reach.
+  claim if Filter.new(window, error_rate, first_limit) fails :out_of_reach {
+    Filter.new(window, error_rate, second_limit) fails :out_of_reach
+  }
 }

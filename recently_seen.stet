@@ -42,6 +42,12 @@ pub fn Filter.new(window: Int, error_rate: F64, max_bytes: Int, seed: u64 = 0) -
   }
 
   claim if succeeds { result.age_step() <= window.ceil_div(8) }
+  claim if succeeds {
+    window < result.forgotten_after() < window + 81 * result.age_step()
+  }
+
+  claim (fails :window_not_positive) == (window < 1)
+  claim (fails :error_rate_out_of_range) == (window >= 1 and not (0.0 < error_rate < 1.0))
   claim if succeeds { result.seed == seed and result.latest.size == 0 }
   claim if succeeds {
     every item: [u8] { not result.has(item) }

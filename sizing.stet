@@ -33,14 +33,32 @@ pub fn choose_shape(window: Int, target: F64, max_bytes: Int) -> Shape fails Ref
     window >= 1 and suits(result, window, target) and result.bytes() <= max_bytes
   }
 
+  claim (fails :window_not_positive) == (window < 1)
+  claim (fails :error_rate_out_of_range) == (window >= 1 and not (0.0 < target < 1.0))
+
+  // Whether it's accepted turns on a least size, which doesn't depend on the limit.
+  claim if window >= 1 and 0.0 < target < 1.0 {
+    if least_size(candidates(window, target)) is some(bytes) {
+      if bytes <= max_bytes {
+        succeeds and result.bytes() <= bytes + bytes / 4
+      } else {
+        fails :needs_more_memory(bytes)
+      }
+    } else {
+      fails :out_of_reach
+    }
+  }
+
   if window < 1 { fail :window_not_positive }
   if not (0.0 < target < 1.0) { fail :error_rate_out_of_range }
 
   shapes = candidates(window, target)
-  least = shapes.map(shape => shape.bytes()).min() else fail :out_of_reach
+  least = least_size(shapes) else fail :out_of_reach
   allowed = min(max_bytes, least + least / 4)
   shapes.first_where(shape => shape.bytes() <= allowed) else fail :needs_more_memory(least)
 }
+
+fn least_size(shapes: [Shape]) -> Int? { shapes.map(shape => shape.bytes()).min() }
 
 // Cuts the window into more and more generations, and returns the smallest ring for each cut.
 fn candidates(window: Int, target: F64) -> List<Shape> {
@@ -70,7 +88,10 @@ fn candidates(window: Int, target: F64) -> List<Shape> {
 // Tries each length of run. Of two rings of one size, it keeps the one with the shorter run.
 fn smallest_ring(spare: Spare, generation: Generation, target: F64) -> Shape? {
   claim if result is some(shape) {
-    shape.spare == spare and shape.generation == generation and meets(shape, target)
+    shape.spare == spare
+      and shape.generation == generation
+      and meets(shape, target)
+      and shape.words() <= ring.max_words
   }
 
   var best: Shape? = none
@@ -87,6 +108,7 @@ fn smallest_ring(spare: Spare, generation: Generation, target: F64) -> Shape? {
 // Finds the smallest slices that still meet the target, by bisection.
 fn shrink(largest: Shape, target: F64) -> Shape {
   claim result == Shape { ..largest, slice_words: result.slice_words }
+  claim result.slice_words <= largest.slice_words
   claim if meets(largest, target) { meets(result, target) }
 
   var best = largest, too_few: Size = 0
@@ -101,7 +123,8 @@ fn shrink(largest: Shape, target: F64) -> Shape {
 fn meets(shape: Shape, target: F64) -> Bool { error_rate.at_fullest(shape) <= target }
 
 spec fn suits(shape: Shape, window: Int, target: F64) -> Bool {
-  shape.spare * shape.generation >= window
+  window <= shape.spare * shape.generation < window + shape.generation
+    and shape.words() <= ring.max_words
     and shape.generation <= window.ceil_div(8)
     and meets(shape, target)
 }

@@ -58,6 +58,13 @@ test "a target that no memory can meet is refused" {
   expect choose_shape(each(1 << 55, Int.max_value()), 0.5, no_limit) fails :out_of_reach
 }
 
+// The claims would let any settings be called out of reach, so this tries some near the edge.
+test "a target just above the chance of equal hashes is accepted, and so is a ring of 128 TiB" {
+  window = each(1000, 1_000_000, 1_000_000_000)
+  expect choose_shape(window, 2.0 * F64(window) * F64(2).powi(-64), no_limit) succeeds
+  expect choose_shape(1 << 46, 0.01, no_limit).bytes() >= 1 << 47
+}
+
 test "a refusal says how much memory would do" {
   expect "{Refusal.needs_more_memory(96)}"
     == "that window and error rate need max_bytes of at least 96"
