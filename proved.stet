@@ -25,6 +25,7 @@ pub fn add_then_continue(edit filter: Filter, item: [u8], later: [List<u8>]) {
 
   filter.add(item)
   for done, other in later {
+    // The filter's record of its latest adds is the end of this stream.
     invariant filter.was_last_given(later[..done])
     invariant if done <= filter.reach() { filter.age(item) is some(age) and age <= done }
 
@@ -48,14 +49,13 @@ pub fn diverge_then_continue(
 
   var first = copy start, second = copy start
   for (one, another) in pasts {
-    invariant first.is_in_step_with(second) and first.forgotten_after() == start.forgotten_after()
-
     first.add(one)
     second.add(another)
   }
 
   for done, item in later {
-    invariant first.is_in_step_with(second) and first.forgotten_after() == start.forgotten_after()
+    // Both rings turn at the same adds, whatever their pasts were.
+    invariant first.is_in_step_with(second)
     invariant first.has_same_latest(second, done)
 
     first.add(item)

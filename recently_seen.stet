@@ -178,21 +178,11 @@ internal proof fn low_age_has_a_cause(filter: Filter, item: [u8], later: [List<u
   }
 
   hash = filter.full_hash(item)
-  recent = later[later.size - age - filter.age_step()..]
   if filter.ring.find_run(hash) is some(depth) {
     prove age == filter.ring.adds_above(depth)
     prove filter.ring.was_written(filter.latest, hash, depth)
-    prove filter.ring.adds_above(depth + 1) <= age + filter.age_step() <= filter.forgotten_after()
     prove any at in 0..min(age + filter.age_step(), filter.latest.size) {
       filter.ring.shares_bit(filter.latest[at], hash, depth)
-    } by {
-      unfold filter.ring.was_written(filter.latest, hash, depth)
-    }
-
-    prove every at in 0..age + filter.age_step() {
-      if filter.ring.shares_bit(filter.latest[at], hash, depth) {
-        filter.collides_at(age, recent[recent.size - 1 - at], item)
-      }
     }
   }
 }

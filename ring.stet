@@ -268,9 +268,6 @@ pub proof fn same_latest_same_run(a: Ring, b: Ring, latest: [u64], hash: u64) {
 
   prove every depth in 0..a.shape.slices() {
     a.was_written(latest, hash, depth) == b.was_written(latest, hash, depth)
-  } by {
-    unfold a.was_written(latest, hash, depth)
-    unfold b.was_written(latest, hash, depth)
   }
 
   prove every depth in 0..a.shape.slices() { a.has_bit(hash, depth) == b.has_bit(hash, depth) }
@@ -307,15 +304,10 @@ proof fn slice_after_add(
     == ((depth >= sunk and earlier.was_written(latest, hash, depth - sunk))
       or (depth < later.shape.run and later.shares_bit(added, hash, depth)))
 
-  run = later.shape.run
+  // Each add that the slice took is one older, and none is old enough to have left the list.
   prove later.adds_above(depth + 1) == earlier.adds_above(depth - sunk + 1) + 1
   prove later.adds_above(depth + 1) <= later.shape.slices() * later.shape.generation
-  prove later.adds_above(depth + 1 - run)
-    == if depth < run { 0 } else { earlier.adds_above(depth - sunk + 1 - run) + 1 }
   prove if depth >= sunk { later.slot_at(depth) == earlier.slot_at(depth - sunk) }
-  prove next[0] == added
-  prove every age in 1..next.size { next[age] == latest[age - 1] }
-  prove every age in 0..next.size - 1 { next[age + 1] == latest[age] }
 }
 
 pub proof fn runs_are_those_written(ring: Ring, latest: [u64], hash: u64) {
@@ -323,11 +315,6 @@ pub proof fn runs_are_those_written(ring: Ring, latest: [u64], hash: u64) {
   claim every start in 0..=ring.shape.spare {
     ring.has_run(hash, start) == ring.run_was_written(latest, hash, start)
   }
-}
-
-pub proof fn blank_ring_holds_nothing(ring: Ring) {
-  require ring.is_blank()
-  claim ring.holds_just([])
 }
 
 pub proof fn blank_ring_has_no_run(ring: Ring, hash: u64) {

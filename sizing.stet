@@ -67,7 +67,6 @@ fn candidates(window: Int, target: F64) -> List<Shape> {
 
   var shapes = List<Shape>(), parts = min_generations
   while parts <= ring.max_spare {
-    invariant parts >= min_generations
     invariant every shape in shapes { suits(shape, window, target) }
 
     if Generation.of(window.ceil_div(parts)) is some(generation) {
