@@ -10,6 +10,8 @@
 
 pub module
 
+part proofs/filter
+
 must not panic
 
 import xxh
@@ -42,6 +44,8 @@ pub fn Filter.new(window: Int, error_rate: F64, max_bytes: Int, seed: u64 = 0) -
   }
 
   claim if succeeds { result.age_step() <= window.ceil_div(8) }
+
+  // It's the window rounded up to a step, and then a step for each of at most 80 slices in a run.
   claim if succeeds {
     window < result.forgotten_after() < window + 81 * result.age_step()
   }
@@ -73,6 +77,8 @@ pub fn Filter.add(edit self, item: [u8]) {
   claim terminates
   claim @window == old @window and @reach() == (old self).reach() and @bytes() == (old self).bytes()
   claim @age(item) == 0
+
+  // It sets the item's own bits and no others, and wipes the oldest slice when a turn is due.
   claim @seed == old @seed and @ring.follows(old @ring, @full_hash(item))
   claim @latest == @ring.shape.latest_after(old @latest, @full_hash(item))
 
@@ -154,57 +160,4 @@ spec fn Filter.full_hash(self, item: [u8]) -> u64 { xxh.xxh64_spec(item, @seed) 
 
 spec fn Filter.run_was_written(self, item: [u8], start: Int) -> Bool {
   @ring.run_was_written(@latest, @full_hash(item), start)
-}
-
-// Whether these items were the filter's latest adds, oldest first.
-internal spec fn Filter.was_last_given(self, items: [List<u8>]) -> Bool {
-  kept = min(items.size, @forgotten_after())
-  kept <= @latest.size
-    and every age in 0..kept { @latest[age] == @full_hash(items[items.size - 1 - age]) }
-}
-
-// Whether the two items fall on the same bit of the slice whose matches are given this age.
-internal spec fn Filter.collides_at(self, age: Int, a: [u8], b: [u8]) -> Bool {
-  any depth in 0..=@ring.shape.spare {
-    age == @ring.adds_above(depth) and @ring.shares_bit(@full_hash(a), @full_hash(b), depth)
-  }
-}
-
-internal proof fn low_age_has_a_cause(filter: Filter, item: [u8], later: [List<u8>], age: Int) {
-  require filter.was_last_given(later) and filter.age(item) == some(age)
-  require age + filter.age_step() <= later.size
-  claim any other in later[later.size - age - filter.age_step()..] {
-    filter.collides_at(age, other, item)
-  }
-
-  hash = filter.full_hash(item)
-  if filter.ring.find_run(hash) is some(depth) {
-    prove age == filter.ring.adds_above(depth)
-    prove filter.ring.was_written(filter.latest, hash, depth)
-    prove any at in 0..min(age + filter.age_step(), filter.latest.size) {
-      filter.ring.shares_bit(filter.latest[at], hash, depth)
-    }
-  }
-}
-
-// Whether the two have the same settings, and are at the same point in a lap of their rings.
-internal spec fn Filter.is_in_step_with(self, other: Filter) -> Bool {
-  @seed == other.seed and @ring.is_in_step_with(other.ring)
-}
-
-// Whether their last `count` adds were the same, as far back as the filters go.
-internal spec fn Filter.has_same_latest(self, other: Filter, count: Int) -> Bool {
-  kept = min(count, @forgotten_after())
-  kept <= @latest.size
-    and kept <= other.latest.size
-    and every age in 0..kept { @latest[age] == other.latest[age] }
-}
-
-internal proof fn same_latest_same_answer(a: Filter, b: Filter, item: [u8]) {
-  require a.is_in_step_with(b) and a.has_same_latest(b, a.forgotten_after())
-  claim a.age(item) == b.age(item)
-
-  prove a.latest == b.latest
-
-  ring.same_latest_same_run(a.ring, b.ring, a.latest, a.hash(item))
 }

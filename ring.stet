@@ -3,6 +3,8 @@
 // A slice's slot is its place in memory, and never changes. Its depth is how many slices are newer
 // than it, and goes up by one each time that the ring turns.
 
+part proofs/ring
+
 import splitmix
 
 pub const max_run = 80
@@ -256,83 +258,9 @@ pub spec fn Shape.latest_after(self, latest: [u64], added: u64) -> [u64] {
   [added] + latest[..min(latest.size, @slices() * @generation - 1)]
 }
 
+// Whether the two have the same shape, and are at the same point in a lap.
 pub spec fn Ring.is_in_step_with(self, other: Ring) -> Bool {
   @shape == other.shape
     and @newest_slot == other.newest_slot
     and @adds_since_turn == other.adds_since_turn
-}
-
-pub proof fn same_latest_same_run(a: Ring, b: Ring, latest: [u64], hash: u64) {
-  require a.is_in_step_with(b) and a.holds_just(latest) and b.holds_just(latest)
-  claim a.find_run(hash) == b.find_run(hash)
-
-  prove every depth in 0..a.shape.slices() {
-    a.was_written(latest, hash, depth) == b.was_written(latest, hash, depth)
-  }
-
-  prove every depth in 0..a.shape.slices() { a.has_bit(hash, depth) == b.has_bit(hash, depth) }
-  prove every start in 0..=a.shape.spare { a.has_run(hash, start) == b.has_run(hash, start) }
-}
-
-pub proof fn add_keeps_just_the_latest(earlier: Ring, later: Ring, latest: [u64], added: u64) {
-  require earlier.holds_just(latest) and later.follows(earlier, added)
-  claim later.holds_just(earlier.shape.latest_after(latest, added))
-
-  next = earlier.shape.latest_after(latest, added)
-  prove every hash: u64 {
-    every depth in 0..later.shape.slices() {
-      later.has_bit(hash, depth) == later.was_written(next, hash, depth)
-    }
-  } by {
-    slice_after_add(earlier, later, latest, added, hash, depth)
-  }
-}
-
-proof fn slice_after_add(
-  earlier: Ring,
-  later: Ring,
-  latest: [u64],
-  added: u64,
-  hash: u64,
-  depth: Int,
-) {
-  require later.follows(earlier, added) and 0 <= depth < later.shape.slices()
-
-  spec sunk = Int(earlier.is_due_to_turn())
-  spec next = earlier.shape.latest_after(latest, added)
-  claim later.was_written(next, hash, depth)
-    == ((depth >= sunk and earlier.was_written(latest, hash, depth - sunk))
-      or (depth < later.shape.run and later.shares_bit(added, hash, depth)))
-
-  // Each add that the slice took is one older, and none is old enough to have left the list.
-  prove later.adds_above(depth + 1) == earlier.adds_above(depth - sunk + 1) + 1
-  prove later.adds_above(depth + 1) <= later.shape.slices() * later.shape.generation
-  prove if depth >= sunk { later.slot_at(depth) == earlier.slot_at(depth - sunk) }
-}
-
-pub proof fn runs_are_those_written(ring: Ring, latest: [u64], hash: u64) {
-  require ring.holds_just(latest)
-  claim every start in 0..=ring.shape.spare {
-    ring.has_run(hash, start) == ring.run_was_written(latest, hash, start)
-  }
-}
-
-pub proof fn blank_ring_has_no_run(ring: Ring, hash: u64) {
-  require ring.is_blank()
-  claim ring.find_run(hash) is none
-}
-
-// A run that isn't at the end of the ring is still whole after an add, and at most one add older.
-pub proof fn run_survives_add(earlier: Ring, later: Ring, added: u64, hash: u64) {
-  require later.follows(earlier, added)
-  claim if earlier.find_run(hash) is some(before)
-      and earlier.age_at(before) < earlier.shape.spare * earlier.shape.generation {
-    later.find_run(hash) is some(after) and later.age_at(after) <= earlier.age_at(before) + 1
-  }
-
-  if earlier.find_run(hash) is some(before)
-      and earlier.age_at(before) < earlier.shape.spare * earlier.shape.generation {
-    depth = before + Int(earlier.is_due_to_turn())
-    prove later.has_run(hash, depth)
-  }
 }
