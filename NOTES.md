@@ -27,4 +27,6 @@
   apart, and only rings that cut the window into eighths or finer.
 - Hashes have 64 bits, so an error rate near or under `window` / 2^64 is `:out_of_reach`. So is a
   ring of over 256 TiB.
+- Fuller slices make ages rougher. At a target of 0.1 or under, about nine ages in ten are within
+  three steps, or more. At 0.99, it's under six in ten.
 - The same settings, seed and items always give the same answers.

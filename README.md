@@ -64,16 +64,39 @@ These are from bench/main.stet, with 8-byte items on one core of a Xeon server.
 Those are means. Once in every `age_step()` adds, an add also wipes one slice of the memory.
 
 ## What's proved
-- An item that was added within the window is seen, whatever else was added before or since. Each
-  add of it starts a whole new window (proved.stet).
-- An item that was added is never reported as older than it is, and a new filter has seen nothing.
-- `add`, `has` and `age` never allocate, and always finish. No call panics.
-- A filter that's made has the window that was asked for, a ring of at most `max_bytes`, an
-  `age_step()` of at most an eighth of the window (rounded up), and an `error_rate()` within the target.
+These hold for every setting, seed and stream. The ones about several calls are in proved.stet.
+
+- **The window.** An item that was added within the window is seen, whatever else was added before
+  or since. Each add of it starts a whole new window. A new filter has seen nothing.
+- **What a filter holds.** An add sets one bit in each of the newest few slices, chosen from the
+  XXH64 of the whole item. The ring has just the bits that the last `forgotten_after()` adds set in
+  slices that haven't been wiped since, and `has` and `age` answer from exactly those.
+- **Forgetting.** Once `forgotten_after()` more adds have followed an item, every answer is the same
+  as if any other item had been added in its place. That's fewer adds than the window and 81 of
+  `age_step()`.
+- **Ages.** An item that was added is never reported as older than it is. Its age is too low by less
+  than one `age_step()`, unless a later item has set its bit in the slice that the age is read from.
+- **Sizes.** A filter that's made has the window that was asked for, a ring of at most `max_bytes`,
+  an `age_step()` of at most an eighth of the window (rounded up), and an `error_rate()` within the
+  target.
+- **Refusals.** `:window_not_positive` and `:error_rate_out_of_range` are given just when they apply,
+  in that order. The size in `:needs_more_memory` is exactly the least limit that's accepted, and a
+  filter takes at most a quarter more. What's `:out_of_reach` at one limit is so at all of them.
+- `add`, `has` and `age` never allocate, and always finish. No call panics, though `Filter.new` can
+  run the machine out of memory.
+
+The proofs assume the claims of Stet's std and xxh. They say nothing about chance, or about how
+evenly hashes are spread over a slice. No rule is left to a check at run time.
 
 ## What's only tested
-- That `error_rate()` is the true rate. The formula takes the hash to be as good as random, and is
-  compared with exact chances on small rings and with the mistakes counted on long streams.
-- That settings which can fit are accepted, and that a refusal gives the right reason and size.
-- That ages are close, that items fade, and that nothing is left of one after `forgotten_after()`.
-- That the process itself doesn't grow over ten million adds (test/long_stream.stet).
+- **That `error_rate()` is the true rate.** The formula takes the hash to be as good as random.
+  - It's compared with exact chances, on rings up to the longest and at targets down to 1e-9.
+  - Mistakes are counted at targets from 0.1 to 1e-6, and in the least memory at 1e-3, 1e-5 and 1e-6
+    (test/error_rate.stet). At 1e-6 that expects only 10 or 20, so it would only show a rate that's
+    out by about a factor of two. At 1e-12, it checks that two million new items give none.
+  - Ids that share a long prefix or suffix meet the target, and every bit of a hash counts.
+- **That settings which can fit are accepted.** The proofs would allow any of them to be called out
+  of reach, or to be told that they need far more memory than they do.
+- **That ages are usually within three steps,** at targets of 0.1 and under, and that items fade
+  gradually between the window and `forgotten_after()`.
+- **That the process itself doesn't grow** over ten million adds (test/long_stream.stet).
