@@ -161,6 +161,11 @@ test "a filter that can't fit is refused, and is told what it needs" {
   expect filter.bytes() == 3296 and filter.window == 1000
 }
 
+test "a limit that's enough for a window is enough for a slightly smaller one" {
+  expect Filter.new(1837, 1e-6, 10_000) succeeds
+  expect Filter.new(1833, 1e-6, 10_000) succeeds
+}
+
 test "an age counts the adds since the item's latest one" {
   // These slices are too sparse to agree by chance, so the ages are exact.
   shape = ring.Shape { run: 3, spare: 8, generation: 1, slice_words: 1000 }

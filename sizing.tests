@@ -65,6 +65,11 @@ test "a target just above the chance of equal hashes is accepted, and so is a ri
   expect choose_shape(1 << 46, 0.01, no_limit).bytes() >= 1 << 47
 }
 
+test "a target that only the longest ring can meet is accepted" {
+  shape = choose_shape(4096, 4099.5 * F64(2).powi(-64), no_limit)
+  expect shape.spare == 4096 and shape.generation == 1
+}
+
 test "a refusal says how much memory would do" {
   expect "{Refusal.needs_more_memory(96)}"
     == "that window and error rate need max_bytes of at least 96"
