@@ -30,17 +30,40 @@ test "spare memory buys a shorter ring" {
   expect choose_shape(1_000_000, 1e-3, no_limit).slices() < tight.slices() / 4
 }
 
-test "no ring of eight generations or more is much smaller than the least that's accepted" {
-  window = each(1, 5, 37, 150)
-  target = each(0.1, 1e-3, 1e-6)
-  words = least_bytes(window, target) / 8 * 9 / 10
-  for spare in min(8, window)..=window {
-    for run in 1..=40 {
-      slice_words = Words.of(words / (run + spare)) else break
-      shape = Shape { run, spare, generation: window.ceil_div(spare), slice_words }
-      expect error_rate.at_fullest(shape) > target
+// Tries every step that's fine enough, with every run, in the largest slices that fit the limit.
+fn ring_that_fits(window: Int, target: F64, limit: Int) -> Shape? {
+  for generation in 1..=window.ceil_div(8) {
+    spare = Spare.of(window.ceil_div(generation)) else continue
+    for run in 1..=ring.max_run {
+      slice_words = Words.of(limit / 8 / (run + spare)) else break
+      shape = Shape { run, spare, generation, slice_words }
+      if error_rate.at_fullest(shape) <= target { return shape }
     }
   }
+
+  none
+}
+
+fn expect_refused_only_if_no_ring_fits(window: Int, target: F64) {
+  least = least_bytes(window, target)
+  expect ring_that_fits(window, target, least - 1) is none
+  expect ring_that_fits(window, target, least) is not none
+}
+
+type Window = Int where 1 <= it <= 3000
+
+// This stands for a target from about 0.8 down to 1e-15.
+type Strictness = Int where 1 <= it <= 150
+
+fn target_for(strictness: Strictness) -> F64 { F64(10).pow(-F64(strictness) / 10.0) }
+
+test "a limit is refused only if no ring fits it" (window: Window, strictness: Strictness) {
+  expect_refused_only_if_no_ring_fits(window, target_for(strictness))
+}
+
+// The best rings here have runs of up to 53, and up to 4,000 spare slices.
+test "a limit is refused only if no ring fits it, where the best rings are long" {
+  expect_refused_only_if_no_ring_fits(20_000, each(1e-3, 1e-9, 1.14e-15, 1.09e-15))
 }
 
 test "settings that make no sense are refused" {
