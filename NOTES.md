@@ -11,7 +11,7 @@
 1. If I added an item within the window, I'm told that it was seen.
 2. When I add an item again, it gets a whole new window, even if it was still reported as seen.
 3. My filter never takes more memory than it did when I made it, however long the stream runs.
-4. I get a filter that fits my memory, my window and my error target, or else a refusal.
+4. I get a filter that fits my memory, my window and my error target. I'm refused only if no ring does.
 5. New items are mistaken for old ones no more often than my target, even when the filter is fullest.
 6. An old item is forgotten in the end, without my ever clearing the filter.
 7. An item is never reported as older than it is.
@@ -23,8 +23,8 @@
   than the machine has, the program runs out of memory there, and gets no refusal.
 - Given room, a filter takes up to a quarter more than the least memory, since that makes lookups
   faster. With a tighter limit it's smaller and slower, and keeps the same promises.
-- The least memory is that of the best ring that the search tries. It tries lengths about an eighth
-  apart, and only rings that cut the window into eighths or finer.
+- The least memory is that of the smallest ring whose step is at most an eighth of the window
+  (rounded up), with at most 4,096 steps in a window and 80 slices in a run.
 - Hashes have 64 bits, so an error rate near or under `window` / 2^64 is `:out_of_reach`. So is a
   ring of over 256 TiB.
 - Fuller slices make ages rougher. At a target of 0.1 or under, about nine ages in ten are within

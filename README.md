@@ -59,9 +59,11 @@ These are from bench/main.stet, with 8-byte items on one core of a Xeon server.
 | 10,000 | 1e-3 | 40 KB | 25 ns | 35 ns | 45 ns |
 | 1,000,000 | 1e-3 | 4.0 MB | 40 ns | 45 ns | 75 ns |
 | 1,000,000 | 1e-6 | 6.6 MB | 70 ns | 65 ns | 140 ns |
-| 100,000,000 | 1e-6 | 658 MB | 240 ns | 150 ns | 350 ns |
+| 100,000,000 | 1e-6 | 662 MB | 240 ns | 150 ns | 350 ns |
 
 Those are means. Once in every `age_step()` adds, an add also wipes one slice of the memory.
+`Filter.new` searches for its ring, which takes about 5 ms for a window of 10,000, 40 ms for a
+million, and 100 ms for the largest.
 
 ## What's proved
 These hold for every setting, seed and stream. The ones about several calls are in proved.stet.
@@ -96,7 +98,8 @@ evenly hashes are spread over a slice. No rule is left to a check at run time.
     out by about a factor of two. At 1e-12, it checks that two million new items give none.
   - Ids that share a long prefix or suffix meet the target, and every bit of a hash counts.
 - **That settings which can fit are accepted.** The proofs would allow any of them to be called out
-  of reach, or to be told that they need far more memory than they do.
+  of reach, or to be told that they need far more memory than they do. The least size is compared
+  with a search of every ring, on drawn windows up to 3,000, and at 20,000.
 - **That ages are usually within three steps,** at targets of 0.1 and under, and that items fade
   gradually between the window and `forgotten_after()`.
 - **That the process itself doesn't grow** over ten million adds (test/long_stream.stet).

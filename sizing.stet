@@ -38,7 +38,7 @@ pub fn choose_shape(window: Int, target: F64, max_bytes: Int) -> Shape fails Ref
 
   // Whether it's accepted turns on a least size, which doesn't depend on the limit.
   claim if window >= 1 and 0.0 < target < 1.0 {
-    if least_size(candidates(window, target)) is some(bytes) {
+    if smallest_shape(window, target)?.bytes() is some(bytes) {
       if bytes <= max_bytes {
         succeeds and result.bytes() <= bytes + bytes / 4
       } else {
@@ -52,56 +52,67 @@ pub fn choose_shape(window: Int, target: F64, max_bytes: Int) -> Shape fails Ref
   if window < 1 { fail :window_not_positive }
   if not (0.0 < target < 1.0) { fail :error_rate_out_of_range }
 
-  shapes = candidates(window, target)
-  least = least_size(shapes) else fail :out_of_reach
+  smallest = smallest_shape(window, target) else fail :out_of_reach
+  least = smallest.bytes()
+  if least > max_bytes { fail :needs_more_memory(least) }
+
   allowed = min(max_bytes, least + least / 4)
-  shapes.first_where(shape => shape.bytes() <= allowed) else fail :needs_more_memory(least)
+  for spare in 1..smallest.spare {
+    if smallest_with(spare, window, target, allowed) is some(shape) { return shape }
+  }
+
+  smallest
 }
 
-fn least_size(shapes: [Shape]) -> Int? { shapes.map(shape => shape.bytes()).min() }
-
-// Cuts the window into more and more generations, and returns the smallest ring for each cut.
-fn candidates(window: Int, target: F64) -> List<Shape> {
+// Tries every way to cut the window into generations. Slices are whole words, so the sizes jump
+// about, and a cut that was skipped could be the only one that fits.
+fn smallest_shape(window: Int, target: F64) -> Shape? {
   require window >= 1
-  claim every shape in result { suits(shape, window, target) }
-
-  var shapes = List<Shape>(), parts = min_generations
-  while parts <= ring.max_spare {
-    invariant every shape in shapes { suits(shape, window, target) }
-
-    if Generation.of(window.ceil_div(parts)) is some(generation) {
-      // Rounding the generation up can leave fewer of them to cover the window.
-      spare = window.ceil_div(generation)
-      if smallest_ring(spare, generation, target) is some(shape) { shapes.push(shape) }
-    }
-
-    if parts >= window { break }
-
-    // Slices are whole words, so coarser steps than these would miss the best of the small rings.
-    parts += parts / 8
-  }
-
-  shapes
-}
-
-// Tries each length of run. Of two rings of one size, it keeps the one with the shorter run.
-fn smallest_ring(spare: Spare, generation: Generation, target: F64) -> Shape? {
-  claim if result is some(shape) {
-    shape.spare == spare
-      and shape.generation == generation
-      and meets(shape, target)
-      and shape.words() <= ring.max_words
-  }
+  claim if result is some(shape) { suits(shape, window, target) }
 
   var best: Shape? = none
-  for run in 1..=ring.max_run {
-    words_to_beat = if best is some(shape) { shape.words() } else { ring.max_words + 1 }
-    slice_words = Words.of((words_to_beat - 1) / (run + spare)) else break
-    largest = Shape { run, spare, generation, slice_words }
-    if meets(largest, target) { best = shrink(largest, target) }
+  for spare in 1..=min(window, ring.max_spare) {
+    limit = if best is some(shape) { shape.bytes() - 1 } else { Int.max_value() }
+    best = smallest_with(spare, window, target, limit) else best
   }
 
   best
+}
+
+// Returns the smallest ring within the limit that cuts the window into `spare` generations. Of two
+// rings of one size, it keeps the one with the shorter run.
+fn smallest_with(spare: Spare, window: Int, target: F64, max_bytes: Int) -> Shape? {
+  require window >= 1
+  claim if result is some(shape) { suits(shape, window, target) and shape.bytes() <= max_bytes }
+
+  generation = try generation_for(window, spare)
+  var best: Shape? = none, most_words = min(max_bytes / 8, ring.max_words)
+  for run in 1..=ring.max_run {
+    invariant most_words <= min(max_bytes / 8, ring.max_words)
+    invariant if best is some(shape) { suits(shape, window, target) and shape.bytes() <= max_bytes }
+
+    slice_words = Words.of(most_words / (run + spare)) else break
+    largest = Shape { run, spare, generation, slice_words }
+    if meets(largest, target) {
+      shape = shrink(largest, target)
+      (best, most_words) = (shape, shape.words() - 1)
+    }
+  }
+
+  best
+}
+
+// Returns none if the generations would be too long, or if fewer of them would cover the window.
+fn generation_for(window: Int, spare: Spare) -> Generation? {
+  require window >= 1
+  claim if result is some(generation) {
+    window <= spare * generation < window + generation and generation <= window.ceil_div(8)
+  }
+
+  generation = window.ceil_div(spare)
+  if generation > window.ceil_div(min_generations) { return none }
+  if window.ceil_div(generation) < spare { return none }
+  Generation.of(generation)
 }
 
 // Finds the smallest slices that still meet the target, by bisection.

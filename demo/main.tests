@@ -5,11 +5,11 @@ test "the demo skips the redeliveries within its window, and no new order" {
   code = with Console = edit stdout, Log = FakeLog.new() { main() }
   expect code == 0
   expect stdout.out.utf8_lossy().lines() == [
-    "6496 bytes remember the last 1000 deliveries",
+    "6720 bytes remember the last 1000 deliveries",
     "skipped order-118, last seen about 0 deliveries ago",
-    "skipped order-40, last seen about 827 deliveries ago",
-    "skipped order-40, last seen about 778 deliveries ago",
+    "skipped order-40, last seen about 850 deliveries ago",
+    "skipped order-40, last seen about 793 deliveries ago",
     "handled order-2000 again, since it came long after the window",
-    "a window of a million is refused: that window and error rate need max_bytes of at least 5301632",
+    "a window of a million is refused: that window and error rate need max_bytes of at least 5299088",
   ]
 }
