@@ -7,7 +7,7 @@ const window = 2_000_000
 const error_rate = 0.01
 const max_bytes = 6_000_000
 
-// This allows for the code and the stack that are first touched after the filter is made.
+// This allows for the code and the stack that are first touched between two readings.
 const slack_bytes = 500_000
 
 data Broken { promise: Text }
@@ -28,8 +28,13 @@ fn resident_bytes() -> Int? {
 }
 
 fn main() {
+  without_filter = resident_bytes()
   var filter = Filter.new(window, error_rate, max_bytes), mistakes = 0
   at_start = resident_bytes()
+  if without_filter is some(before) and at_start is some(after) {
+    Console.print("a filter of {filter.bytes()} bytes took {after - before}")
+    check("it takes the memory that it says", after - before <= filter.bytes() + slack_bytes)
+  }
 
   adds = 3 * filter.forgotten_after()
   for n in 0..adds {
