@@ -127,6 +127,34 @@ test "items fade gradually once they leave the window" {
   expect count_seen(filter, 30_000 - filter.forgotten_after() - 1000, 1000) <= 20
 }
 
+test "items fade a step at a time, at strict targets and in the least memory too" {
+  target = each(0.1, 1e-3, 1e-9)
+  var filter = if each(false, true) {
+    tightest(8000, target)
+  } else {
+    Filter.new(8000, target, plenty)
+  }
+
+  step = filter.age_step()
+  var added = filter.forgotten_after(), seen = [0; 4]
+  add_ids(edit filter, 0, added)
+
+  // seen[0] counts the oldest step of items whose runs are whole, and the rest are those before it.
+  rounds = 5000.ceil_div(step)
+  for _ in 0..rounds {
+    add_ids(edit filter, added, step)
+    added += step
+    for older in 0..4 {
+      seen[older] += count_seen(filter, added - (8000.ceil_div(step) + 1 + older) * step, step)
+    }
+  }
+
+  expect seen[0] == rounds * step
+  for older in 1..4 {
+    expect seen[older - 1] / 4 < seen[older] < seen[older - 1] * 2 / 3
+  }
+}
+
 test "at its fullest, it mistakes new items about as often as it says, and within the target" {
   set_time_limit(120s)
   target = each(0.1, 0.01, 0.002)
