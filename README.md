@@ -27,7 +27,7 @@ That handles the first two and skips the third. demo/main.stet also shows ages a
 | `add(item)` | Remembers some text or bytes for a whole window from now |
 | `has(item)` | Says whether the item seems to have been added lately |
 | `age(item)` | Returns roughly how many adds ago it was last added, or none if it isn't seen |
-| `window`, `bytes()`, `error_rate()` | The window, the memory taken, and the chance of a mistake at the filter's fullest |
+| `window`, `bytes()`, `error_rate()` | The window, the memory taken, and a bound on the chance of a mistake at the filter's fullest |
 | `age_step()`, `forgotten_after()` | How fine the ages are, and the age at which nothing is left of an item |
 
 A `Refusal` is `:needs_more_memory(bytes)`, with the least `max_bytes` that would be accepted,
@@ -43,8 +43,10 @@ hour of a stream that peaks at 500 messages a second, ask for a window of 1,800,
 | Earlier, but less than `forgotten_after()` adds ago | Less and less often |
 | Earlier still, or never | By mistake, with a chance of at most `error_rate` |
 
-An age is never too high. It's usually too low by less than three of `age_step()`, and a step is at
-most an eighth of the window, rounded up. The age of a mistaken match means nothing.
+An age is never too high. Within the window, it's usually too low by less than three of
+`age_step()`, and a step is at most an eighth of the window, rounded up. Ages stop at the window,
+rounded up to a step, so an item that's fading out can be much older than its age says. The age of a
+mistaken match means nothing.
 
 - **A mistake makes a new message look like a repeat.** If you can't afford to drop one, look up
   each match in your own records.
@@ -103,7 +105,7 @@ hashes are spread over a slice. No rule is left to a check at run time.
 - **That settings which can fit are accepted.** The proofs would allow any of them to be called out
   of reach, or to be told that they need far more memory than they do. The least size is compared
   with a search of every ring, on drawn windows up to 3,000, and at 20,000.
-- **That ages are usually within three steps,** at targets of 0.1 and under, and that items fade
-  gradually between the window and `forgotten_after()`.
+- **That ages in the window are usually within three steps,** and that items fade gradually once
+  they leave it. Both are tested on windows of some thousands, at targets from 0.1 to 1e-9.
 - **That the process itself takes about `bytes()` for a filter, and then doesn't grow** over ten
   million adds (test/long_stream.stet, on a system that has /proc).

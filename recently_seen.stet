@@ -112,7 +112,8 @@ pub fn Filter.has(self, item: [u8]) -> Bool {
 }
 
 // Returns roughly how many adds there have been since the item's latest one, or none if it isn't
-// seen. The answer is never too high, and is usually too low by less than three of `age_step`.
+// seen. The answer is never too high. Within the window, it's usually too low by less than three of
+// `age_step`. An item that's fading out can be much older than the answer.
 pub fn Filter.age(self, item: [u8]) -> Int? {
   claim never allocates
   claim terminates
@@ -143,7 +144,8 @@ pub fn Filter.bytes(self) -> Int {
   @ring.shape.bytes()
 }
 
-// The highest chance that a new item is reported as seen. It's at most what was asked for.
+// A bound on the chance that a new item is reported as seen, at the filter's fullest. It's at most
+// what was asked for.
 pub fn Filter.error_rate(self) -> F64 { rates.at_fullest(@ring.shape) }
 
 // After this many more adds, nothing is left of an item, and it's as if it had never been added.
