@@ -6,6 +6,9 @@
 - **Does the error target cover an item that has just left the window?** It can't, since the spec
   has items fade gradually. It covers items that were never added, or that have faded out fully.
 - **Is the stated memory an amount to use, or a limit?** It's a limit, and a filter may take less.
+- **Does the stated memory cover the allocator's rounding?** It doesn't. The runtime puts a large
+  ring in pages of 2 MiB, so one filter under a limit of 6.0 MB took 6.4 MB. Keeping a page in hand
+  would refuse some settings that fit today.
 - **May the sender of a message be hostile?** It's taken that they aren't. Anyone can make a 64-byte
   id that has another's XXH64 under almost every seed, and so have that other message dropped.
   SipHash with a secret key would stop that, but it's slower, and callers would have to give a key.

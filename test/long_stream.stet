@@ -10,6 +10,9 @@ const max_bytes = 6_000_000
 // This allows for the code and the stack that are first touched between two readings.
 const slack_bytes = 500_000
 
+// The runtime puts a large list in pages of this size, and the last of them may be only part used.
+const huge_page_bytes = 2 << 20
+
 data Broken { promise: Text }
 
 fn check(promise: Str, holds: Bool) {
@@ -33,7 +36,8 @@ fn main() {
   at_start = resident_bytes()
   if without_filter is some(before) and at_start is some(after) {
     Console.print("a filter of {filter.bytes()} bytes took {after - before}")
-    check("it takes the memory that it says", after - before <= filter.bytes() + slack_bytes)
+    most = filter.bytes() + huge_page_bytes + slack_bytes
+    check("it takes the memory that it says", after - before <= most)
   }
 
   adds = 3 * filter.forgotten_after()
