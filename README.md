@@ -86,14 +86,11 @@ These hold for every setting, seed and stream. The ones about several calls are 
 - **Refusals.** `:window_not_positive` and `:error_rate_out_of_range` are given just when they apply,
   in that order. The size in `:needs_more_memory` is exactly the least limit that's accepted, and a
   filter takes at most a quarter more. What's `:out_of_reach` at one limit is so at all of them.
-- **Memory.** `Filter.new` never holds more than one list of the ring's size takes, and a refusal
-  takes nothing. `add`, `has` and `age` never allocate.
-- `add`, `has` and `age` always finish. No call panics, though `Filter.new` can run the machine out
-  of memory.
+- `add`, `has` and `age` never allocate, and always finish. No call panics, though `Filter.new` can
+  run the machine out of memory.
 
-The proofs assume the claims of Stet's std and xxh, and Stet's model of memory, which lets the
-allocator round a list up to twice its size. They say nothing about chance, or about how evenly
-hashes are spread over a slice. No rule is left to a check at run time.
+The proofs assume the claims of Stet's std and xxh. They say nothing about chance, or about how
+evenly hashes are spread over a slice. No rule is left to a check at run time.
 
 ## What's only tested
 - **That `error_rate()` is the true rate.** The formula takes the hash to be as good as random.

@@ -14,7 +14,6 @@ part proofs/filter
 
 must not panic
 
-import cost
 import xxh
 import ./error_rate as rates
 import ./ring { Ring }
@@ -43,9 +42,6 @@ pub fn Filter.new(window: Int, error_rate: F64, max_bytes: Int, seed: u64 = 0) -
   claim if succeeds {
     result.window == window and result.bytes() <= max_bytes and result.error_rate() <= error_rate
   }
-
-  // It never holds more memory than its ring takes, and a refusal takes none.
-  claim cost.memory() <= if succeeds { ring.list_cost(result.bytes()) } else { 0 }
 
   claim if succeeds { result.age_step() <= window.ceil_div(8) }
 

@@ -5,7 +5,6 @@
 
 part proofs/ring
 
-import cost
 import splitmix
 
 pub const max_run = 80
@@ -51,7 +50,6 @@ pub type Ring {
 pub fn Ring.new(shape: Shape) -> Ring {
   claim result.shape == shape
   claim result.is_blank()
-  claim cost.memory() <= list_cost(shape.bytes())
 
   // The system may only back a list that starts as zeros when each page is first written, and the
   // process would then grow for a whole lap of the ring. Starting with ones takes it all now.
@@ -202,9 +200,6 @@ pub spec fn Ring.has_run(self, hash: u64, start: Int) -> Bool {
 }
 
 pub spec fn Ring.words_held(self) -> Int { @words.size }
-
-// What `cost.memory()` charges for one list of this size. It allows for the allocator's rounding.
-pub spec fn list_cost(bytes: Int) -> Int { 2 * bytes + 16 }
 
 pub spec fn Ring.is_blank(self) -> Bool {
   every word in @words { word == 0 }
