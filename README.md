@@ -67,6 +67,18 @@ Those are means. Once in every `age_step()` adds, an add also wipes one slice of
 `Filter.new` searches for its ring, which takes about 5 ms for a window of 10,000, 40 ms for a
 million, and 100 ms for the largest.
 
+## Limits
+- **`max_bytes` and `bytes()` leave out the allocator's rounding.** The runtime puts a large ring in
+  pages of 2 MiB, so allow for one more. One filter under a limit of 6.0 MB took 6.4 MB.
+- **A ring that the machine can't hold isn't refused.** Only `max_bytes` is checked, and the program
+  ends if the memory isn't there. So state a limit that the machine can meet.
+- **The lowest error rate is just over `window` / 2^64,** since hashes have 64 bits. That's about
+  6e-17 for a window of 1,000, 6e-14 for a million, and 6e-12 for 100 million. A lower one is
+  `:out_of_reach`.
+- **The least memory makes a filter several times slower, and its fading sharper.** Given room, a
+  window of a million at 1e-6 takes 6.6 MB, and an item fades over 470,000 adds. In the least, which
+  is 5.3 MB, lookups take three to six times as long, and an item fades over 63,000.
+
 ## What's proved
 These hold for every setting, seed and stream. The ones about several calls are in proved.stet.
 
