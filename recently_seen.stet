@@ -10,13 +10,15 @@
 
 pub module
 
-part proofs/filter
+part saving, proofs/filter
 
 must not panic
 
+import crc
 import xxh
 import ./error_rate as rates
 import ./ring { Ring }
+import ./save_format { BookmarkSize, Header }
 import ./sizing
 
 pub type Refusal = sizing.Refusal

@@ -39,9 +39,9 @@ pub fn Shape.bytes(self) -> Int { 8 * @words() }
 pub type Ring {
   pub readonly shape: Shape,
   // The slices, one after another in the order of their slots.
-  words: List<u64>,
-  newest_slot: Size,
-  adds_since_turn: Size,
+  pub readonly words: List<u64>,
+  pub readonly newest_slot: Size,
+  pub readonly adds_since_turn: Size,
 }
   where words.size == shape.words()
     and newest_slot < shape.slices()

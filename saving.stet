@@ -1,0 +1,90 @@
+// Turns a filter into bytes, all at once or a piece at a time.
+
+part of recently_seen
+
+pub type SaveRefusal = bookmark_too_long | piece_size_not_positive
+
+SaveRefusal is Shown {
+  fn text(self) -> Text {
+    match self {
+      :bookmark_too_long => "a bookmark can be at most {save_format.max_bookmark_size} bytes"
+      :piece_size_not_positive => "a piece has to be at least 1 byte"
+    }
+  }
+}
+
+// Returns bytes from which `Filter.restore` makes the same filter again. The bookmark is up to
+// 4,096 bytes of your own, such as your position in the stream.
+pub fn Filter.save(self, bookmark: [u8] = []) -> List<u8> fails SaveRefusal {
+  var saver = @saver(bookmark)
+  saver.advance_to(saver.header.save_size())
+}
+
+// Gives a filter's save a piece at a time. It borrows the ring, so a program that adds to the
+// filter between two pieces doesn't compile.
+//
+//     var saver = seen.saver(bookmark)
+//     while saver.next(65_536) is some(piece) { write(piece) }
+pub type Saver {
+  header: Header,
+  // The header's bytes, and then the bookmark.
+  front: List<u8>,
+  words: [u64],
+  // How many of the save's bytes have been given out.
+  at: Size,
+  // This covers the front, and as much of the ring as has been given out.
+  checksum: u64,
+}
+  where front.size == header.ring_start()
+    and words.size == header.shape.words()
+    and at <= header.save_size()
+
+// Starts a save whose pieces join to `save(bookmark)`.
+pub fn Filter.saver(self, bookmark: [u8] = []) -> Saver fails SaveRefusal {
+  from self
+
+  header = @header(BookmarkSize.of(bookmark.size) else fail :bookmark_too_long)
+  var front = header.bytes()
+  checksum = crc.crc64(save_format.header_checksum(front), bookmark)
+  front.extend(bookmark)
+  Saver { header, front, words: @ring.words, at: 0, checksum }
+}
+
+// Returns the save's next `size` bytes, or all that are left if that's fewer. Returns none once
+// they've all been given.
+pub fn Saver.next(edit self, size: Int) -> List<u8>? fails SaveRefusal {
+  if size < 1 { fail :piece_size_not_positive }
+
+  left = @header.save_size() - @at
+  if left == 0 { return none }
+  @advance_to(@at + min(size, left))
+}
+
+fn Saver.advance_to(edit self, end: Size) -> List<u8> {
+  require @at <= end <= @header.save_size()
+
+  (ring_start, ring_end) = (@header.ring_start(), @header.ring_end())
+  var piece = List<u8>()
+  piece.reserve_exact(end - @at)
+  piece.extend(@front[min(@at, ring_start)..min(end, ring_start)])
+
+  from_front = piece.size
+  (from, to) = (@at.clamp(ring_start, ring_end), end.clamp(ring_start, ring_end))
+  save_format.put_ring_bytes(edit piece, @words, from - ring_start, to - ring_start)
+  checksum = crc.crc64(@checksum, piece[from_front..])
+
+  piece.extend(checksum.le_bytes()[max(@at - ring_end, 0)..max(end - ring_end, 0)])
+  (@at, @checksum) = (end, checksum)
+  piece
+}
+
+fn Filter.header(self, bookmark_size: BookmarkSize) -> Header {
+  Header {
+    window: @window,
+    seed: @seed,
+    shape: @ring.shape,
+    newest_slot: @ring.newest_slot,
+    adds_since_turn: @ring.adds_since_turn,
+    bookmark_size,
+  }
+}

@@ -1,0 +1,20 @@
+// The filters and saves that the tests of saving and restoring share.
+
+import recently_seen { Filter }
+
+pub const limit = 1_000_000
+
+// A separate program wrote this from the format's description. It has a window of 100 at 0.02, the
+// seed 7, the items m0 to m199, and the bookmark "offset=200". Every release has to read it, so
+// never write it again.
+pub const version_1: [u8] = embed "version_1.save"
+
+pub fn add_items(edit filter: Filter, from: Int, to: Int) {
+  for n in from..to { filter.add("m{n}") }
+}
+
+pub fn filter_with(items: Int) -> Filter {
+  var filter = Filter.new(1000, 1e-6, limit, seed: 7)
+  add_items(edit filter, 0, items)
+  filter
+}
