@@ -10,7 +10,7 @@
 
 pub module
 
-part saving, proofs/filter
+part saving, restoring, proofs/filter
 
 must not panic
 
@@ -18,6 +18,7 @@ import crc
 import xxh
 import ./error_rate as rates
 import ./ring { Ring }
+import ./save_body { Body }
 import ./save_format { BookmarkSize, Header }
 import ./sizing
 

@@ -58,6 +58,19 @@ pub fn Ring.new(shape: Shape) -> Ring {
   Ring { shape, words, newest_slot: 0, adds_since_turn: 0 }
 }
 
+// Makes the ring that a save describes.
+pub fn Ring.of(
+  shape: Shape,
+  take words: List<u64>,
+  newest_slot: Size,
+  adds_since_turn: Size,
+) -> Ring {
+  require words.size == shape.words()
+  require newest_slot < shape.slices() and adds_since_turn <= shape.generation
+
+  Ring { shape, words, newest_slot, adds_since_turn }
+}
+
 // Writes the hash to the newest slices. It does so even if the ring has it already, since the run
 // that's there may be about to lose a slice.
 pub fn Ring.add(edit self, hash: u64) {

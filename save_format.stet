@@ -5,7 +5,7 @@
 // bits go in a ring, needs a new version beside this one.
 
 import crc
-import ./ring { Shape }
+import ./ring { Generation, Run, Shape, Spare, Words }
 
 pub const max_bookmark_size = 4096
 pub const header_size = 96
@@ -14,6 +14,26 @@ pub const checksum_size = 8
 // This is "RSFILTER", as a little-endian number.
 const mark: u64 = 0x5245_544c_4946_5352
 const version: u64 = 1
+
+pub type RestoreRefusal =
+  | not_a_save
+  | unknown_version(u64)
+  // It's cut short, followed by extra bytes or altered, or its figures contradict each other.
+  | damaged
+  // This is the least limit that would do, which is the saved filter's `bytes()`.
+  | needs_more_memory(Int)
+
+RestoreRefusal is Shown {
+  fn text(self) -> Text {
+    match self {
+      :not_a_save => "those bytes aren't a saved filter"
+      :unknown_version(found) =>
+        "that save has format version {found}, which this release can't read"
+      :damaged => "that save is damaged"
+      :needs_more_memory(bytes) => "that save needs max_bytes of at least {bytes}"
+    }
+  }
+}
 
 pub type BookmarkSize = Int where 0 <= it <= max_bookmark_size
 
@@ -26,11 +46,28 @@ pub data Header {
   bookmark_size: BookmarkSize,
 }
 
+// Whether the figures agree with each other, as those of every filter do.
+pub fn Header.is_consistent(self) -> Bool {
+  reach = @shape.spare * @shape.generation
+  reach - @shape.generation < @window <= reach
+    and @shape.generation <= @window.ceil_div(8)
+    and @shape.words() <= ring.max_words
+    and @newest_slot < @shape.slices()
+    and @adds_since_turn <= @shape.generation
+    // A ring only turns as part of an add.
+    and (@adds_since_turn > 0 or @newest_slot == 0)
+}
+
 pub fn Header.ring_start(self) -> Int { header_size + @bookmark_size }
 
 pub fn Header.ring_end(self) -> Int { @ring_start() + @shape.bytes() }
 
 pub fn Header.save_size(self) -> Int { @ring_end() + checksum_size }
+
+// How many of the ring's bytes are among the first `at` of the save.
+pub fn Header.ring_bytes_before(self, at: Size) -> Size {
+  (at - @ring_start()).clamp(0, @shape.bytes())
+}
 
 // The header has a checksum of its own, so that its sizes can be trusted before memory is taken.
 pub fn Header.bytes(self) -> List<u8> {
@@ -56,6 +93,42 @@ fn Header.fields(self) -> [u64; 11] {
   ]
 }
 
+// Reads the header at the start of the bytes, and checks that its ring fits the limit.
+pub fn read_header(bytes: [u8], max_bytes: Int) -> Header fails RestoreRefusal {
+  if bytes.le64(0) != mark { fail :not_a_save }
+
+  // Another version may have another header, so this comes before the checksum.
+  found = bytes.le64(8) else fail :damaged
+  if found != version { fail :unknown_version(found) }
+
+  if bytes.size < header_size { fail :damaged }
+  if crc.crc64(0, bytes[..header_size - checksum_size]) != header_checksum(bytes) { fail :damaged }
+
+  header = read_fields(bytes) else fail :damaged
+  if not header.is_consistent() { fail :damaged }
+  if header.shape.bytes() > max_bytes { fail :needs_more_memory(header.shape.bytes()) }
+  header
+}
+
+// Returns none if a figure is out of its range.
+fn read_fields(bytes: [u8]) -> Header? {
+  require bytes.size >= header_size
+
+  Header {
+    window: try Int.of(bytes.load_le64(16)),
+    seed: bytes.load_le64(24),
+    shape: Shape {
+      run: try Run.of(bytes.load_le64(32)),
+      spare: try Spare.of(bytes.load_le64(40)),
+      generation: try Generation.of(bytes.load_le64(48)),
+      slice_words: try Words.of(bytes.load_le64(56)),
+    },
+    newest_slot: try Size.of(bytes.load_le64(64)),
+    adds_since_turn: try Size.of(bytes.load_le64(72)),
+    bookmark_size: try BookmarkSize.of(bytes.load_le64(80)),
+  }
+}
+
 // The last checksum carries on from this one, and so ties the rest of a save to its header. A CRC
 // of all the bytes wouldn't, since anything that ends with its own CRC has the same CRC.
 pub fn header_checksum(header_bytes: [u8]) -> u64 {
@@ -78,4 +151,28 @@ pub fn put_ring_bytes(edit out: List<u8>, words: [u64], from: Size, to: Size) {
       at += 1
     }
   }
+}
+
+// Appends bytes to words that hold `size` of them so far. The last word can be only part filled.
+pub fn add_ring_bytes(edit words: List<u64>, size: Size, bytes: [u8]) {
+  require words.size == size.ceil_div(8)
+
+  var done = 0
+  while done < bytes.size {
+    at = size + done
+    if at % 8 == 0 and bytes.size - done >= 8 {
+      words.push(bytes.load_le64(done))
+      done += 8
+    } else {
+      if at % 8 == 0 { words.push(0) }
+      words[at / 8] = with_byte(words[at / 8], at % 8, bytes[done])
+      done += 1
+    }
+  }
+}
+
+fn with_byte(word: u64, at: Size, byte: u8) -> u64 {
+  require at < 8
+
+  (word & ~(u64(0xff) << (8 * at))) | (u64(byte) << (8 * at))
 }

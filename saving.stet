@@ -69,8 +69,8 @@ fn Saver.advance_to(edit self, end: Size) -> List<u8> {
   piece.extend(@front[min(@at, ring_start)..min(end, ring_start)])
 
   from_front = piece.size
-  (from, to) = (@at.clamp(ring_start, ring_end), end.clamp(ring_start, ring_end))
-  save_format.put_ring_bytes(edit piece, @words, from - ring_start, to - ring_start)
+  (from, to) = (@header.ring_bytes_before(@at), @header.ring_bytes_before(end))
+  save_format.put_ring_bytes(edit piece, @words, from, to)
   checksum = crc.crc64(@checksum, piece[from_front..])
 
   piece.extend(checksum.le_bytes()[max(@at - ring_end, 0)..max(end - ring_end, 0)])

@@ -1,6 +1,6 @@
 // The filters and saves that the tests of saving and restoring share.
 
-import recently_seen { Filter }
+import recently_seen { Filter, Restorer }
 
 pub const limit = 1_000_000
 
@@ -17,4 +17,10 @@ pub fn filter_with(items: Int) -> Filter {
   var filter = Filter.new(1000, 1e-6, limit, seed: 7)
   add_items(edit filter, 0, items)
   filter
+}
+
+pub fn restore_in_pieces(saved: [u8], size: Int, max_bytes: Int) -> (Filter, List<u8>) {
+  var restorer = Restorer.new(max_bytes)
+  for piece in saved.chunks(size) { restorer.add(piece) }
+  restorer.finish()
 }
