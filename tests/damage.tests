@@ -1,0 +1,155 @@
+import crc
+import recently_seen { Filter, RestoreRefusal, Restorer }
+import ./samples { filter_with, limit, restore_in_pieces }
+
+// These are the places that README.md gives.
+table Field     | at: Int {
+  version       | 8
+  window        | 16
+  seed          | 24
+  run           | 32
+  spare         | 40
+  step          | 48
+  slice_words   | 56
+  newest_slot   | 64
+  adds          | 72
+  bookmark_size | 80
+}
+
+fn sample() -> List<u8> { filter_with(3000).save("offset=3000") }
+
+fn expect_refused(bytes: [u8], refusal: RestoreRefusal, max_bytes: Int = limit) {
+  expect Filter.restore(bytes, max_bytes) fails refusal
+  expect restore_in_pieces(bytes, 61, max_bytes) fails refusal
+}
+
+// Changes some fields, and makes both checksums right again.
+fn forged(saved: [u8], changes: [(Field, Int)]) -> List<u8> {
+  var bytes = copy saved
+  for (field, value) in changes { bytes.store_le64(field.at, u64.wrap(value)) }
+  end = bytes.size - 8
+  bytes.store_le64(88, crc.crc64(0, bytes[..88]))
+  bytes.store_le64(end, crc.crc64(0, concat([bytes[..88], bytes[96..end]])))
+  bytes
+}
+
+test "bytes that don't begin with the whole mark aren't a save" {
+  expect_refused(each("", "hello", "RSFILTE", "hello".repeat(100)), :not_a_save)
+}
+
+test "every prefix of a save is refused" {
+  saved = sample()
+  for size in 0..saved.size {
+    expect_refused(saved[..size], if size < 8 { :not_a_save } else { :damaged })
+  }
+}
+
+test "a save that's followed by anything is damaged" {
+  saved = sample()
+  for extra in ["\0".bytes, saved[saved.size - 8..], saved[..]] {
+    expect_refused(concat([saved, extra]), :damaged)
+  }
+}
+
+test "every change of one bit is refused, and never as needing more memory" {
+  set_time_limit(120s)
+  var bytes = sample()
+  for at in 0..bytes.size {
+    for bit in 0..8 {
+      bytes[at] ^= u8(1) << bit
+      refusal: RestoreRefusal = match at {
+        0..=7 => :not_a_save
+        8..=15 => :unknown_version(bytes.load_le64(8))
+        else => :damaged
+      }
+
+      // There's no room to spare, so any size that had grown would be over the limit.
+      expect_refused(bytes, refusal, max_bytes: 6720)
+      bytes[at] ^= u8(1) << bit
+    }
+  }
+}
+
+test "a save that was only partly written over an older one is damaged" {
+  (older, newer) = (filter_with(2000).save("offset=2000"), sample())
+  written = each(80, 96, 107, 512, 4096, 6827)
+  expect_refused(concat([newer[..written], older[written..]]), :damaged)
+  expect_refused(concat([older[..written], newer[written..]]), :damaged)
+}
+
+test "another version is unknown, whatever follows its number" {
+  version = each(0, 2)
+  bytes = forged(sample(), [(:version, version)])
+  expect_refused(bytes[..each(16, 96, 6835)], :unknown_version(u64(version)))
+}
+
+// The sample has a run of 17, 39 spare slices, a step of 26 and slices of 15 words.
+test "figures that contradict each other are damage, even with the right checksums" {
+  saved = sample()
+  expect forged(saved, []) == saved
+
+  contradictions: List<List<(Field, Int)>> = [
+    [(:window, 39 * 26 + 1)],
+    [(:window, 38 * 26)],
+    [(:window, 0)],
+    [(:window, -1)],
+    [(:run, 0), (:spare, 56), (:window, 56 * 26)],
+    [(:run, 49), (:spare, 7), (:window, 7 * 26)],
+    [(:step, 0)],
+    [(:slice_words, 14)],
+    [(:slice_words, 16)],
+    [(:slice_words, 1 << 45)],
+    [(:slice_words, 15 + (1 << 58))],
+    [(:newest_slot, 56)],
+    [(:adds, 27)],
+    [(:adds, 0), (:newest_slot, 0)],
+    [(:bookmark_size, 10)],
+    [(:bookmark_size, 12)],
+    [(:bookmark_size, 11 + 10 * 448), (:slice_words, 5)],
+  ]
+
+  for changes in contradictions { expect_refused(forged(saved, changes), :damaged) }
+  expect_refused(forged(filter_with(0).save(), [(:newest_slot, 1)]), :damaged)
+}
+
+// No machine has this much, so taking it would end the test.
+test "a forged size is refused before its memory is taken" {
+  bytes = forged(sample(), [(:slice_words, 1 << 38)])
+  expect_refused(bytes, :needs_more_memory(448 << 38))
+  expect Filter.restore(bytes, Int.max_value()) fails :damaged
+}
+
+test "a forgery is refused, or gives a filter that fits and works" (changes: List<(Field, Int)>) {
+  bytes = forged(samples.version_1, changes.first_items(each(1, 4)))
+  var (filter, bookmark) = Filter.restore(bytes, 288) catch refusal {
+    expect_refused(bytes, refusal, max_bytes: 288)
+    return
+  }
+
+  expect filter.bytes() <= 288 and filter.save(bookmark) == bytes
+  filter.add("a")
+  samples.add_items(edit filter, 1, filter.window)
+  expect filter.has("a")
+}
+
+test "a restore that's been refused stays refused" {
+  saved = sample()
+  var too_long = Restorer.new(limit)
+  too_long.add(saved)
+  expect too_long.add("x") fails :damaged
+  expect too_long.add("") fails :damaged
+  expect too_long.finish() fails :damaged
+
+  var too_large = Restorer.new(100)
+  expect too_large.add(saved[..200]) fails :needs_more_memory(6720)
+  expect too_large.add(saved[200..]) fails :needs_more_memory(6720)
+  expect too_large.finish() fails :needs_more_memory(6720)
+}
+
+test "a refusal to restore says what's wrong" {
+  expect "{RestoreRefusal.not_a_save}" == "those bytes aren't a saved filter"
+  expect "{RestoreRefusal.unknown_version(2)}"
+    == "that save has format version 2, which this release can't read"
+  expect "{RestoreRefusal.damaged}" == "that save is damaged"
+  expect "{RestoreRefusal.needs_more_memory(6720)}" == "that save needs max_bytes of at least 6720"
+}
