@@ -1,0 +1,39 @@
+// A consumer that saves its filter with its position in the stream, and carries on from there the
+// next time that it's run. Its arguments are the whole stream so far.
+
+import io
+import recently_seen { Filter, Restorer }
+
+const max_bytes = 8_000_000
+
+fn resume() -> (Filter, Int) {
+  file = io.open("seen.save") catch io.Error { reason: :missing, .. } {
+    return (Filter.new(window: 10_000, error_rate: 1e-6, max_bytes), 0)
+  }
+
+  var restorer = Restorer.new(max_bytes)
+  file.read_with(piece => restorer.add(piece))
+  (seen, bookmark) = restorer.finish()
+  (seen, bookmark.to_int() else panic("the bookmark is an offset"))
+}
+
+// The old file stays in place until the whole of the new one is on the disk.
+fn save(seen: Filter, offset: Int) {
+  var saver = seen.saver(bookmark: "{offset}")
+  io.save_with("seen.save", write => {
+    while saver.next(65_536) is some(piece) { write(piece) }
+  })
+}
+
+fn consume(stream: [Text]) {
+  var (seen, start) = resume()
+  for offset in start..stream.size {
+    id = stream[offset]
+    if seen.has(id) { Console.print("skipping {id}") } else { Console.print("handling {id}") }
+    seen.add(id)
+  }
+
+  if stream.size > start { save(seen, stream.size) }
+}
+
+fn main() { consume(Env.args().map(id => "{id}")) }
