@@ -31,11 +31,20 @@ pub type Filter {
   ring: Ring,
   // The hashes of the latest adds, newest first. Only proofs have this, and it takes no memory.
   latest: ProofOnly<List<u64>> = proof_only([]),
+  // The ring's words when it was restored, or none for a new filter. Only proofs have this too.
+  restored: ProofOnly<List<u64>> = proof_only([]),
 }
   claim 1 <= @window <= @reach()
 
-  // The ring has the bits of the last `forgotten_after()` adds at most, and no others.
-  claim @latest.size <= @forgotten_after() and @ring.holds_just(@latest)
+  // A restore refuses what breaks these, so they show that it accepts every filter's save.
+  claim @window > @reach() - @ring.shape.generation
+    and @ring.shape.generation <= @window.ceil_div(8)
+  claim @ring.shape.words() <= ring.max_words
+  claim if @ring.adds_since_turn == 0 { @ring.newest_slot == 0 and @ring.is_blank() }
+
+  // The ring has the bits of the last `forgotten_after()` adds at most. Its only others are those
+  // that it was restored with, in slices that haven't been wiped since.
+  claim @latest.size <= @forgotten_after() and @ring.holds_just(@restored, @latest)
 
 // Makes an empty filter that remembers the last `window` adds, mistakes a new item for an old one
 // with a chance of at most `error_rate`, and allocates at most `max_bytes`. Filters with different
@@ -55,7 +64,10 @@ pub fn Filter.new(window: Int, error_rate: F64, max_bytes: Int, seed: u64 = 0) -
 
   claim (fails :window_not_positive) == (window < 1)
   claim (fails :error_rate_out_of_range) == (window >= 1 and not (0.0 < error_rate < 1.0))
-  claim if succeeds { result.seed == seed and result.latest.size == 0 }
+  claim if succeeds {
+    result.seed == seed and result.latest.size == 0 and result.restored.size == 0
+  }
+
   claim if succeeds {
     every item: [u8] { not result.has(item) }
   }
@@ -84,6 +96,7 @@ pub fn Filter.add(edit self, item: [u8]) {
   // It sets the item's own bits and no others, and wipes the oldest slice when a turn is due.
   claim @seed == old @seed and @ring.follows(old @ring, @full_hash(item))
   claim @latest == @ring.shape.latest_after(old @latest, @full_hash(item))
+  claim @restored == old @restored
 
   // Every other item is still seen, and at most one add older, unless it's at the end of the ring.
   claim every other: [u8] {
@@ -96,7 +109,7 @@ pub fn Filter.add(edit self, item: [u8]) {
 
   hash = @hash(item)
   @ring.add(hash)
-  proof ring.add_keeps_just_the_latest(old @ring, @ring, @latest, hash)
+  proof ring.add_keeps_just_the_latest(old @ring, @ring, @restored, @latest, hash)
   @latest = proof_only(@ring.shape.latest_after(@latest, hash))
 }
 
@@ -118,18 +131,19 @@ pub fn Filter.age(self, item: [u8]) -> Int? {
   claim terminates
   claim if result is some(age) { 0 <= age <= @reach() }
 
-  // It's the age of the newest run in which the latest adds wrote all of the item's bits.
+  // It's the age of the newest run in which the latest adds, or a restore, set all of the item's
+  // bits.
   claim if result is some(age) {
     any start in 0..=@ring.shape.spare {
-      @run_was_written(item, start) and age == @ring.adds_above(start)
+      @run_was_set(item, start) and age == @ring.adds_above(start)
     }
   }
 
   claim every start in 0..=@ring.shape.spare {
-    if @run_was_written(item, start) { result is some(age) and age <= @ring.adds_above(start) }
+    if @run_was_set(item, start) { result is some(age) and age <= @ring.adds_above(start) }
   }
 
-  proof ring.runs_are_those_written(@ring, @latest, @hash(item))
+  proof ring.runs_are_those_set(@ring, @restored, @latest, @hash(item))
   @ring.age_at(try @ring.find_run(@hash(item)))
 }
 
@@ -163,6 +177,6 @@ pub spec fn Filter.reach(self) -> Int { @ring.shape.spare * @ring.shape.generati
 // The claims hash an item for themselves, so that they'd notice if `hash` left out any of it.
 spec fn Filter.full_hash(self, item: [u8]) -> u64 { xxh.xxh64_spec(item, @seed) }
 
-spec fn Filter.run_was_written(self, item: [u8], start: Int) -> Bool {
-  @ring.run_was_written(@latest, @full_hash(item), start)
+spec fn Filter.run_was_set(self, item: [u8], start: Int) -> Bool {
+  @ring.run_was_set(@restored, @latest, @full_hash(item), start)
 }

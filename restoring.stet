@@ -22,7 +22,8 @@ pub fn Filter.restore(saved: [u8], max_bytes: Int) -> (Filter, List<u8>) fails R
 //     var (seen, bookmark) = restorer.finish()
 pub unique type Restorer { max_bytes: Int, stage: Stage }
 
-type Stage = in_header(List<u8>) | in_body(Body) | refused(RestoreRefusal)
+type PartOfHeader = List<u8> where it.size < save_format.header_size
+type Stage = in_header(PartOfHeader) | in_body(Body) | refused(RestoreRefusal)
 
 pub fn Restorer.new(max_bytes: Int) -> Restorer { Restorer { max_bytes, stage: :in_header([]) } }
 
@@ -36,10 +37,13 @@ pub fn Restorer.add(edit self, piece: [u8]) fails RestoreRefusal {
 
 fn Stage.add(edit self, piece: [u8], max_bytes: Int) fails RestoreRefusal {
   match edit self {
-    :in_header(bytes) => {
-      used = min(piece.size, save_format.header_size - bytes.size)
-      bytes.extend(piece[..used])
-      if bytes.size < save_format.header_size { return }
+    :in_header(start) => {
+      used = min(piece.size, save_format.header_size - start.size)
+      bytes = start + piece[..used]
+      if bytes.size < save_format.header_size {
+        self = :in_header(bytes)
+        return
+      }
 
       header = save_format.read_header(bytes, max_bytes)
       var body = Body.new(header, save_format.header_checksum(bytes))
@@ -62,8 +66,16 @@ pub fn Restorer.finish(take self) -> (Filter, List<u8>) fails RestoreRefusal {
     }
     :in_body(body) => {
       header = body.header
-      (ring, bookmark) = body.finish()
-      (Filter { window: header.window, seed: header.seed, ring }, bookmark)
+      (saved, bookmark) = body.finish()
+      proof ring.holds_what_was_restored(saved)
+      filter = Filter {
+        window: header.window,
+        seed: header.seed,
+        restored: proof_only(saved.words),
+        ring: saved,
+      }
+
+      (filter, bookmark)
     }
     :refused(refusal) => fail refusal
   }

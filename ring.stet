@@ -254,15 +254,31 @@ pub spec fn Ring.was_written(self, latest: [u64], hash: u64, depth: Int) -> Bool
   }
 }
 
-// Whether that's so of all the `run` slices from this depth on.
-pub spec fn Ring.run_was_written(self, latest: [u64], hash: u64, start: Int) -> Bool {
-  every depth in start..start + @shape.run { @was_written(latest, hash, depth) }
+// Whether the hash's bit in this slice came with the words that the ring was restored from, and
+// there haven't yet been enough adds to wipe it. `restored` is empty for a ring that began blank.
+pub spec fn Ring.was_restored(self, restored: [u64], adds: Int, hash: u64, depth: Int) -> Bool {
+  opaque
+  if not (0 <= depth < @shape.slices()) or adds >= @adds_above(depth + 1) { return false }
+
+  bit = @shape.bit_for(hash, @slot_at(depth))
+  bit.word < restored.size and (restored[bit.word] & bit.mask) != 0
 }
 
-// Whether the ring has the bits that these adds wrote, and no others.
-pub spec fn Ring.holds_just(self, latest: [u64]) -> Bool {
+pub spec fn Ring.was_set(self, restored: [u64], latest: [u64], hash: u64, depth: Int) -> Bool {
+  @was_written(latest, hash, depth) or @was_restored(restored, latest.size, hash, depth)
+}
+
+// Whether that's so of all the `run` slices from this depth on.
+pub spec fn Ring.run_was_set(self, restored: [u64], latest: [u64], hash: u64, start: Int) -> Bool {
+  every depth in start..start + @shape.run { @was_set(restored, latest, hash, depth) }
+}
+
+// Whether the ring has the bits that are left from a restore and these later adds, and no others.
+pub spec fn Ring.holds_just(self, restored: [u64], latest: [u64]) -> Bool {
   every hash: u64 {
-    every depth in 0..@shape.slices() { @has_bit(hash, depth) == @was_written(latest, hash, depth) }
+    every depth in 0..@shape.slices() {
+      @has_bit(hash, depth) == @was_set(restored, latest, hash, depth)
+    }
   }
 }
 

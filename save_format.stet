@@ -35,10 +35,11 @@ RestoreRefusal is Shown {
   }
 }
 
+pub type Window = Int where it >= 1
 pub type BookmarkSize = Int where 0 <= it <= max_bookmark_size
 
 pub data Header {
-  window: Int,
+  window: Window,
   seed: u64,
   shape: Shape,
   newest_slot: Size,
@@ -115,7 +116,7 @@ fn read_fields(bytes: [u8]) -> Header? {
   require bytes.size >= header_size
 
   Header {
-    window: try Int.of(bytes.load_le64(16)),
+    window: try Window.of(bytes.load_le64(16)),
     seed: bytes.load_le64(24),
     shape: Shape {
       run: try Run.of(bytes.load_le64(32)),

@@ -33,9 +33,10 @@ internal proof fn low_age_has_a_cause(filter: Filter, item: [u8], later: [List<u
   }
 }
 
-// Whether the two have the same settings, and are at the same point in a lap of their rings.
+// Whether the two have the same settings and start, and are at the same point in a lap of their
+// rings.
 internal spec fn Filter.is_in_step_with(self, other: Filter) -> Bool {
-  @seed == other.seed and @ring.is_in_step_with(other.ring)
+  @seed == other.seed and @restored == other.restored and @ring.is_in_step_with(other.ring)
 }
 
 // Whether their last `count` adds were the same, as far back as the filters go.
@@ -52,5 +53,5 @@ internal proof fn same_latest_same_answer(a: Filter, b: Filter, item: [u8]) {
 
   prove a.latest == b.latest
 
-  ring.same_latest_same_run(a.ring, b.ring, a.latest, a.hash(item))
+  ring.same_latest_same_run(a.ring, b.ring, a.restored, a.latest, a.hash(item))
 }
