@@ -19,7 +19,7 @@ import xxh
 import ./error_rate as rates
 import ./ring { Ring }
 import ./save_body { Body }
-import ./save_format { BookmarkSize, Header }
+import ./save_format { BookmarkSize, Header, bytes_of }
 import ./sizing
 
 pub type Refusal = sizing.Refusal

@@ -37,7 +37,7 @@ pub fn Body.add(edit self, piece: [u8]) fails RestoreRefusal {
   @bookmark.extend(piece[..from])
   @checksum = crc.crc64(@checksum, piece[..to])
   @stated_checksum.extend(piece[to..])
-  save_format.add_ring_bytes(edit @words, @header.ring_bytes_before(@at), piece[from..to])
+  save_format.add_word_bytes(edit @words, @header.ring_bytes_before(@at), piece[from..to])
   @at += piece.size
 }
 

@@ -4,6 +4,8 @@
 // Careful: later releases have to read these saves. A change to the layout, or to where an item's
 // bits go in a ring, needs a new version beside this one.
 
+part proofs/save_format
+
 import crc
 import ./ring { Generation, Run, Shape, Spare, Words }
 
@@ -72,8 +74,11 @@ pub fn Header.ring_bytes_before(self, at: Size) -> Size {
 
 // The header has a checksum of its own, so that its sizes can be trusted before memory is taken.
 pub fn Header.bytes(self) -> List<u8> {
+  claim result == @encoded()
+
   var bytes = List<u8>()
-  bytes.put_le64s(@fields(), field => field)
+  put_word_bytes(edit bytes, @fields(), 0, header_size - checksum_size)
+  proof one_word(@checksum())
   bytes.put_le64(crc.crc64(0, bytes))
   bytes
 }
@@ -139,11 +144,16 @@ pub fn header_checksum(header_bytes: [u8]) -> u64 {
 }
 
 // Appends the bytes in from..to of the words. Either end can be inside a word.
-pub fn put_ring_bytes(edit out: List<u8>, words: [u64], from: Size, to: Size) {
+pub fn put_word_bytes(edit out: List<u8>, words: [u64], from: Size, to: Size) {
   require from <= to <= 8 * words.size
+  claim out == old out + bytes_of(words)[from..to]
 
   var at = from
   while at < to {
+    invariant from <= at <= to and out == old out + bytes_of(words)[from..at]
+
+    proof one_word(words[at / 8])
+    proof word_at(words, at / 8)
     if at % 8 == 0 and to - at >= 8 {
       out.put_le64(words[at / 8])
       at += 8
@@ -155,13 +165,21 @@ pub fn put_ring_bytes(edit out: List<u8>, words: [u64], from: Size, to: Size) {
 }
 
 // Appends bytes to words that hold `size` of them so far. The last word can be only part filled.
-pub fn add_ring_bytes(edit words: List<u64>, size: Size, bytes: [u8]) {
+pub fn add_word_bytes(edit words: List<u64>, size: Size, bytes: [u8]) {
   require words.size == size.ceil_div(8)
+  claim words.size == (size + bytes.size).ceil_div(8)
+  claim every k in 0..size { byte_at(words, k) == byte_at(old words, k) }
+  claim every k in size..size + bytes.size { byte_at(words, k) == bytes[k - size] }
 
   var done = 0
   while done < bytes.size {
+    invariant 0 <= done <= bytes.size and words.size == (size + done).ceil_div(8)
+    invariant every k in 0..size { byte_at(words, k) == byte_at(old words, k) }
+    invariant every k in size..size + done { byte_at(words, k) == bytes[k - size] }
+
     at = size + done
     if at % 8 == 0 and bytes.size - done >= 8 {
+      proof loaded_word_has_bytes(bytes, done)
       words.push(bytes.load_le64(done))
       done += 8
     } else {
@@ -174,6 +192,36 @@ pub fn add_ring_bytes(edit words: List<u64>, size: Size, bytes: [u8]) {
 
 fn with_byte(word: u64, at: Size, byte: u8) -> u64 {
   require at < 8
+  claim every k in 0..8 {
+    byte_of(result, k) == if k == at { byte } else { byte_of(word, k) }
+  } by bits
 
   (word & ~(u64(0xff) << (8 * at))) | (u64(byte) << (8 * at))
+}
+
+// These define the format for the proofs.
+
+pub spec fn byte_at(words: [u64], at: Int) -> u8 {
+  require 0 <= at < 8 * words.size
+
+  byte_of(words[at / 8], at % 8)
+}
+
+pub spec fn bytes_of(words: [u64]) -> [u8] {
+  opaque
+
+  claim result.size == 8 * words.size
+  claim every at in 0..result.size { result[at] == byte_at(words, at) }
+
+  range_list(0, 8 * words.size).map(at => byte_at(words, at))
+}
+
+pub spec fn Header.checksum(self) -> u64 { crc.crc64_of(0, bytes_of(@fields())) }
+
+pub spec fn Header.encoded(self) -> [u8] { bytes_of(@fields()) + bytes_of([@checksum()]) }
+
+// All that follows the header in a save.
+pub spec fn Header.body(self, bookmark: [u8], words: [u64]) -> [u8] {
+  covered = bookmark + bytes_of(words)
+  covered + bytes_of([crc.crc64_of(@checksum(), covered)])
 }

@@ -16,6 +16,12 @@ SaveRefusal is Shown {
 // Returns bytes from which `Filter.restore` makes the same filter again. The bookmark is up to
 // 4,096 bytes of your own, such as your position in the stream.
 pub fn Filter.save(self, bookmark: [u8] = []) -> List<u8> fails SaveRefusal {
+  claim if bookmark.size > 4096 {
+    fails :bookmark_too_long
+  } else {
+    succeeds and result == @saved_with(bookmark)
+  }
+
   var saver = @saver(bookmark)
   saver.advance_to(saver.header.save_size())
 }
@@ -42,10 +48,17 @@ pub type Saver {
 // Starts a save whose pieces join to `save(bookmark)`.
 pub fn Filter.saver(self, bookmark: [u8] = []) -> Saver fails SaveRefusal {
   from self
+  claim if bookmark.size > 4096 {
+    fails :bookmark_too_long
+  } else {
+    succeeds and result.remaining() == @saved_with(bookmark)
+  }
 
   header = @header(BookmarkSize.of(bookmark.size) else fail :bookmark_too_long)
   var front = header.bytes()
   checksum = crc.crc64(save_format.header_checksum(front), bookmark)
+  proof save_format.one_word(header.checksum())
+  proof save_format.checksum_carries_on(header.checksum(), bookmark, bytes_of(@ring.words))
   front.extend(bookmark)
   Saver { header, front, words: @ring.words, at: 0, checksum }
 }
@@ -53,6 +66,17 @@ pub fn Filter.saver(self, bookmark: [u8] = []) -> Saver fails SaveRefusal {
 // Returns the save's next `size` bytes, or all that are left if that's fewer. Returns none once
 // they've all been given.
 pub fn Saver.next(edit self, size: Int) -> List<u8>? fails SaveRefusal {
+  spec rest = (old self).remaining()
+  claim fails == (size < 1)
+  claim if fails { @remaining() == rest }
+  claim if succeeds {
+    if result is some(piece) {
+      rest.size > 0 and piece.size == min(size, rest.size) and piece + @remaining() == rest
+    } else {
+      rest.size == 0 and @remaining() == rest
+    }
+  }
+
   if size < 1 { fail :piece_size_not_positive }
 
   left = @header.save_size() - @at
@@ -62,6 +86,7 @@ pub fn Saver.next(edit self, size: Int) -> List<u8>? fails SaveRefusal {
 
 fn Saver.advance_to(edit self, end: Size) -> List<u8> {
   require @at <= end <= @header.save_size()
+  claim @at == end and @whole() == (old self).whole() and result == @whole()[old @at..end]
 
   (ring_start, ring_end) = (@header.ring_start(), @header.ring_end())
   var piece = List<u8>()
@@ -70,8 +95,14 @@ fn Saver.advance_to(edit self, end: Size) -> List<u8> {
 
   from_front = piece.size
   (from, to) = (@header.ring_bytes_before(@at), @header.ring_bytes_before(end))
-  save_format.put_ring_bytes(edit piece, @words, from, to)
+  save_format.put_word_bytes(edit piece, @words, from, to)
   checksum = crc.crc64(@checksum, piece[from_front..])
+  spec ring_bytes = bytes_of(@words)
+  prove piece[from_front..] == ring_bytes[from..to]
+  prove ring_bytes[from..to] + ring_bytes[to..] == ring_bytes[from..]
+  proof save_format.checksum_carries_on(@checksum, ring_bytes[from..to], ring_bytes[to..])
+  proof save_format.one_word(checksum)
+  prove if end > ring_end { crc.crc64_of(checksum, ring_bytes[to..]) == checksum }
 
   piece.extend(checksum.le_bytes()[max(@at - ring_end, 0)..max(end - ring_end, 0)])
   (@at, @checksum) = (end, checksum)
@@ -87,4 +118,22 @@ fn Filter.header(self, bookmark_size: BookmarkSize) -> Header {
     adds_since_turn: @ring.adds_since_turn,
     bookmark_size,
   }
+}
+
+// The bytes of the filter's save.
+pub spec fn Filter.saved_with(self, bookmark: [u8]) -> [u8] {
+  require bookmark.size <= save_format.max_bookmark_size
+  claim result.size == @bytes() + bookmark.size + 104
+
+  header = @header(bookmark.size)
+  header.encoded() + header.body(bookmark, @ring.words)
+}
+
+// The bytes that haven't been given out yet.
+pub spec fn Saver.remaining(self) -> [u8] { @whole()[@at..] }
+
+spec fn Saver.whole(self) -> [u8] {
+  ring_bytes = bytes_of(@words)
+  checksum = crc.crc64_of(@checksum, ring_bytes[@header.ring_bytes_before(@at)..])
+  @front + ring_bytes + bytes_of([checksum])
 }
