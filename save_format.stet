@@ -101,6 +101,28 @@ fn Header.fields(self) -> [u64; 11] {
 
 // Reads the header at the start of the bytes, and checks that its ring fits the limit.
 pub fn read_header(bytes: [u8], max_bytes: Int) -> Header fails RestoreRefusal {
+  claim never panics
+  claim terminates
+  claim if succeeds { result.begins(bytes) and result.shape.bytes() <= max_bytes }
+  claim every header: Header {
+    if header.begins(bytes) {
+      least = header.shape.bytes()
+      if least <= max_bytes {
+        succeeds and result == header
+      } else {
+        fails :needs_more_memory(least)
+      }
+    }
+  } by {
+    header_is_its_fields(header, bytes)
+  }
+
+  // It only asks for more memory on the word of a sound header.
+  claim if fails :needs_more_memory(least) {
+    least > max_bytes
+      and any header: Header { header.begins(bytes) and least == header.shape.bytes() }
+  }
+
   if bytes.le64(0) != mark { fail :not_a_save }
 
   // Another version may have another header, so this comes before the checksum.
@@ -112,6 +134,8 @@ pub fn read_header(bytes: [u8], max_bytes: Int) -> Header fails RestoreRefusal {
 
   header = read_fields(bytes) else fail :damaged
   if not header.is_consistent() { fail :damaged }
+  prove header.begins(bytes) by { header_is_its_fields(header, bytes) }
+
   if header.shape.bytes() > max_bytes { fail :needs_more_memory(header.shape.bytes()) }
   header
 }
@@ -219,6 +243,18 @@ pub spec fn bytes_of(words: [u64]) -> [u8] {
 pub spec fn Header.checksum(self) -> u64 { crc.crc64_of(0, bytes_of(@fields())) }
 
 pub spec fn Header.encoded(self) -> [u8] { bytes_of(@fields()) + bytes_of([@checksum()]) }
+
+// Whether this is a sound header, and the bytes begin with it.
+pub spec fn Header.begins(self, bytes: [u8]) -> Bool {
+  @is_consistent() and bytes.size >= header_size and bytes[..header_size] == @encoded()
+}
+
+// Whether a filter with this header could have this ring, and be saved with this bookmark.
+pub spec fn Header.describes(self, bookmark: [u8], words: [u64]) -> Bool {
+  bookmark.size == @bookmark_size
+    and words.size == @shape.words()
+    and (@adds_since_turn > 0 or every word in words { word == 0 })
+}
 
 // All that follows the header in a save.
 pub spec fn Header.body(self, bookmark: [u8], words: [u64]) -> [u8] {

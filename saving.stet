@@ -129,6 +129,10 @@ pub spec fn Filter.saved_with(self, bookmark: [u8]) -> [u8] {
   header.encoded() + header.body(bookmark, @ring.words)
 }
 
+pub spec fn Filter.is_saved_as(self, bytes: [u8], bookmark: [u8]) -> Bool {
+  bookmark.size <= save_format.max_bookmark_size and bytes == @saved_with(bookmark)
+}
+
 // The bytes that haven't been given out yet.
 pub spec fn Saver.remaining(self) -> [u8] { @whole()[@at..] }
 

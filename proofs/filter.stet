@@ -55,3 +55,12 @@ internal proof fn same_latest_same_answer(a: Filter, b: Filter, item: [u8]) {
 
   ring.same_latest_same_run(a.ring, b.ring, a.restored, a.latest, a.hash(item))
 }
+
+proof fn save_has_its_parts(filter: Filter, bookmark: [u8], bytes: [u8]) {
+  require filter.is_saved_as(bytes, bookmark)
+
+  spec header = filter.header(bookmark.size)
+  claim header.begins(bytes) and bytes.size == header.save_size()
+  claim header.describes(bookmark, filter.ring.words)
+  claim bytes[save_format.header_size..] == header.body(bookmark, filter.ring.words)
+}

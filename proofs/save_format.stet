@@ -20,3 +20,68 @@ pub proof fn checksum_carries_on(start: u64, first: [u8], second: [u8]) {
     prove (first + second)[..first.size + second.size - 1] == first + second[..second.size - 1]
   }
 }
+
+pub proof fn load_is_word(bytes: [u8], at: Int, word: u64) {
+  require 0 <= at <= bytes.size - 8
+  claim (bytes.load_le64(at) == word) == (bytes[at..at + 8] == bytes_of([word]))
+
+  one_word(word)
+  prove bytes_of([word]).load_le64(0) == word
+  loads_same(bytes, at, bytes_of([word]), 0)
+}
+
+proof fn loads_are_words(bytes: [u8], words: [u64]) {
+  require bytes.size >= 8 * words.size
+  claim (bytes[..8 * words.size] == bytes_of(words))
+    == every at in 0..words.size { bytes.load_le64(8 * at) == words[at] }
+
+  if bytes[..8 * words.size] == bytes_of(words) {
+    prove every at in 0..words.size { bytes.load_le64(8 * at) == words[at] } by {
+      word_at(words, at)
+      load_is_word(bytes, 8 * at, words[at])
+    }
+  } else if every at in 0..words.size { bytes.load_le64(8 * at) == words[at] } {
+    prove every k in 0..8 * words.size { bytes[k] == byte_at(words, k) } by {
+      loaded_word_has_bytes(bytes, 8 * (k / 8))
+    }
+  }
+}
+
+pub proof fn header_is_its_fields(header: Header, bytes: [u8]) {
+  require bytes.size >= header_size
+  claim (bytes[..header_size] == header.encoded())
+    == (bytes.load_le64(0) == mark
+      and bytes.load_le64(8) == version
+      and bytes.load_le64(16) == header.window
+      and bytes.load_le64(24) == header.seed
+      and bytes.load_le64(32) == header.shape.run
+      and bytes.load_le64(40) == header.shape.spare
+      and bytes.load_le64(48) == header.shape.generation
+      and bytes.load_le64(56) == header.shape.slice_words
+      and bytes.load_le64(64) == header.newest_slot
+      and bytes.load_le64(72) == header.adds_since_turn
+      and bytes.load_le64(80) == header.bookmark_size
+      and bytes.load_le64(88) == crc.crc64_of(0, bytes[..88]))
+  claim if bytes[..header_size] == header.encoded() { bytes.load_le64(88) == header.checksum() }
+
+  loads_are_words(bytes, header.fields())
+  load_is_word(bytes, 88, header.checksum())
+  prove (bytes[..header_size] == header.encoded())
+    == (bytes[..88] == bytes_of(header.fields()) and bytes[88..96] == bytes_of([header.checksum()]))
+}
+
+pub proof fn only_one_header(a: Header, b: Header, bytes: [u8]) {
+  require a.begins(bytes) and b.begins(bytes)
+  claim a == b
+
+  header_is_its_fields(a, bytes)
+  header_is_its_fields(b, bytes)
+}
+
+pub proof fn same_bytes_same_words(a: [u64], b: [u64]) {
+  require bytes_of(a) == bytes_of(b)
+  claim a == b
+
+  loads_are_words(bytes_of(a), a)
+  loads_are_words(bytes_of(a), b)
+}
