@@ -1,6 +1,7 @@
 // The package's promises about several calls. This file is only here for its proofs.
 
 import ./recently_seen { Filter }
+import ./save_format
 
 // The filter can be in any state, so this covers an item's first add and each renewal alike. The
 // later items can be anything, including the item itself.
@@ -89,4 +90,89 @@ pub proof fn ask_again(window: Int, error_rate: F64, first_limit: Int, second_li
   claim if Filter.new(window, error_rate, first_limit) fails :out_of_reach {
     Filter.new(window, error_rate, second_limit) fails :out_of_reach
   }
+}
+
+// Saves a filter in any state, and restores it.
+pub fn restart(filter: Filter, bookmark: [u8], max_bytes: Int) -> (Filter, List<u8>) {
+  claim succeeds == (bookmark.size <= 4096 and filter.bytes() <= max_bytes)
+  claim if succeeds { result.0.is_same_as(filter) and result.1 == bookmark }
+
+  saved = filter.save(bookmark)
+  prove filter.is_saved_as(saved, bookmark)
+
+  restored = Filter.restore(saved, max_bytes)
+  proof saves_compare_filters(restored.0, restored.1, filter, bookmark)
+  restored
+}
+
+// Two filters have the same save just if they're the same. So this goes for a restore in pieces
+// too.
+pub proof fn saves_compare_filters(a: Filter, a_bookmark: [u8], b: Filter, b_bookmark: [u8]) {
+  require a_bookmark.size <= 4096 and b_bookmark.size <= 4096
+  claim (a.saved_with(a_bookmark) == b.saved_with(b_bookmark))
+    == (a.is_same_as(b) and a_bookmark == b_bookmark)
+
+  if a.saved_with(a_bookmark) == b.saved_with(b_bookmark) {
+    recently_seen.same_save_same_filter(a, a_bookmark, b, b_bookmark, a.saved_with(a_bookmark))
+  }
+}
+
+// Gives the same items to two filters that are the same, such as one and its restored copy.
+pub fn continue_both(edit first: Filter, edit second: Filter, later: [List<u8>]) {
+  proved require first.is_same_as(second)
+
+  // They stay the same, so this holds through any number of restarts.
+  claim first.is_same_as(second)
+  claim every item: [u8] {
+    first.age(item) == second.age(item) and first.has(item) == second.has(item)
+  }
+
+  claim first.window == second.window
+    and first.bytes() == second.bytes()
+    and first.age_step() == second.age_step()
+    and first.forgotten_after() == second.forgotten_after()
+    and identical(first.error_rate(), second.error_rate())
+
+  for item in later {
+    invariant first.is_same_as(second)
+
+    first.add(item)
+    second.add(item)
+  }
+}
+
+// A restore only accepts some filter's save, so these two show that it refuses the damage.
+pub proof fn wrong_length_is_no_save(filter: Filter, bookmark: [u8], saved: [u8], bytes: [u8]) {
+  require filter.is_saved_as(saved, bookmark)
+  require bytes.size != saved.size and (bytes.is_prefix_of(saved) or saved.is_prefix_of(bytes))
+  claim every other: Filter {
+    every other_bookmark: [u8] { not other.is_saved_as(bytes, other_bookmark) }
+  } by {
+    if other.is_saved_as(bytes, other_bookmark) {
+      recently_seen.same_header_same_size(filter, bookmark, saved, other, other_bookmark, bytes)
+    }
+  }
+}
+
+pub proof fn changed_byte_is_no_save(
+  filter: Filter,
+  bookmark: [u8],
+  saved: [u8],
+  at: Int,
+  byte: u8,
+) {
+  require filter.is_saved_as(saved, bookmark)
+  require 0 <= at < saved.size and byte != saved[at]
+
+  spec changed = saved.with_item_at(at, byte)
+  claim every other: Filter {
+    every other_bookmark: [u8] { not other.is_saved_as(changed, other_bookmark) }
+  } by {
+    if other.is_saved_as(changed, other_bookmark) {
+      recently_seen.save_has_right_checksums(other, other_bookmark, changed)
+    }
+  }
+
+  recently_seen.save_has_right_checksums(filter, bookmark, saved)
+  save_format.checksums_show_change(saved, at, byte)
 }

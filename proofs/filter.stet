@@ -64,3 +64,56 @@ proof fn save_has_its_parts(filter: Filter, bookmark: [u8], bytes: [u8]) {
   claim header.describes(bookmark, filter.ring.words)
   claim bytes[save_format.header_size..] == header.body(bookmark, filter.ring.words)
 }
+
+// Whether the two differ only in the histories that proofs keep.
+internal spec fn Filter.is_same_as(self, other: Filter) -> Bool {
+  @window == other.window and @seed == other.seed and identical(@ring, other.ring)
+}
+
+internal proof fn same_save_same_filter(
+  a: Filter,
+  a_bookmark: [u8],
+  b: Filter,
+  b_bookmark: [u8],
+  bytes: [u8],
+) {
+  require a.is_saved_as(bytes, a_bookmark) and b.is_saved_as(bytes, b_bookmark)
+  claim a.is_same_as(b) and a_bookmark == b_bookmark
+
+  header = a.header(a_bookmark.size)
+  save_has_its_parts(a, a_bookmark, bytes)
+  save_has_its_parts(b, b_bookmark, bytes)
+  save_format.only_one_header(header, b.header(b_bookmark.size), bytes)
+  prove bytes[header.ring_start()..header.ring_end()] == bytes_of(a.ring.words)
+  prove bytes[header.ring_start()..header.ring_end()] == bytes_of(b.ring.words)
+  save_format.same_bytes_same_words(a.ring.words, b.ring.words)
+}
+
+internal proof fn same_header_same_size(
+  a: Filter,
+  a_bookmark: [u8],
+  a_bytes: [u8],
+  b: Filter,
+  b_bookmark: [u8],
+  b_bytes: [u8],
+) {
+  require a.is_saved_as(a_bytes, a_bookmark) and b.is_saved_as(b_bytes, b_bookmark)
+  require a_bytes[..save_format.header_size] == b_bytes[..save_format.header_size]
+  claim a_bytes.size == b_bytes.size
+
+  save_has_its_parts(a, a_bookmark, a_bytes)
+  save_has_its_parts(b, b_bookmark, b_bytes)
+  save_format.only_one_header(a.header(a_bookmark.size), b.header(b_bookmark.size), a_bytes)
+}
+
+internal proof fn save_has_right_checksums(filter: Filter, bookmark: [u8], bytes: [u8]) {
+  require filter.is_saved_as(bytes, bookmark)
+  claim save_format.has_right_checksums(bytes)
+
+  header = filter.header(bookmark.size)
+  covered = bookmark + bytes_of(filter.ring.words)
+  save_has_its_parts(filter, bookmark, bytes)
+  save_format.header_is_its_fields(header, bytes)
+  prove bytes[save_format.header_size..header.ring_end()] == covered
+  save_format.load_is_word(bytes, header.ring_end(), crc.crc64_of(header.checksum(), covered))
+}

@@ -85,3 +85,31 @@ pub proof fn same_bytes_same_words(a: [u64], b: [u64]) {
   loads_are_words(bytes_of(a), a)
   loads_are_words(bytes_of(a), b)
 }
+
+pub spec fn has_right_checksums(bytes: [u8]) -> Bool {
+  end = bytes.size - checksum_size
+  end >= header_size
+    and bytes.load_le64(88) == crc.crc64_of(0, bytes[..88])
+    and bytes.load_le64(end) == crc.crc64_of(bytes.load_le64(88), bytes[header_size..end])
+}
+
+pub proof fn checksums_show_change(bytes: [u8], at: Int, byte: u8) {
+  require has_right_checksums(bytes) and 0 <= at < bytes.size and byte != bytes[at]
+  claim not has_right_checksums(bytes.with_item_at(at, byte))
+
+  changed = bytes.with_item_at(at, byte)
+  end = bytes.size - checksum_size
+  loads_same(bytes, 88, changed, 88)
+  loads_same(bytes, end, changed, end)
+  if at < 88 {
+    prove changed[..88] == bytes[..88].with_item_at(at, byte)
+    crc.crc64_shows_change(0, bytes[..88], at, byte)
+  } else if at < header_size {
+    prove changed[..88] == bytes[..88]
+  } else if at < end {
+    prove changed[header_size..end] == bytes[header_size..end].with_item_at(at - header_size, byte)
+    crc.crc64_shows_change(bytes.load_le64(88), bytes[header_size..end], at - header_size, byte)
+  } else {
+    prove changed[header_size..end] == bytes[header_size..end]
+  }
+}
