@@ -97,10 +97,7 @@ pub fn restart(filter: Filter, bookmark: [u8], max_bytes: Int) -> (Filter, List<
   claim succeeds == (bookmark.size <= 4096 and filter.bytes() <= max_bytes)
   claim if succeeds { result.0.is_same_as(filter) and result.1 == bookmark }
 
-  saved = filter.save(bookmark)
-  prove filter.is_saved_as(saved, bookmark)
-
-  restored = Filter.restore(saved, max_bytes)
+  restored = Filter.restore(filter.save(bookmark), max_bytes)
   proof saves_compare_filters(restored.0, restored.1, filter, bookmark)
   restored
 }
@@ -173,6 +170,7 @@ pub proof fn changed_byte_is_no_save(
     }
   }
 
+  // Every save has the right checksums, and they can't still be right once a byte has changed.
   recently_seen.save_has_right_checksums(filter, bookmark, saved)
   save_format.checksums_show_change(saved, at, byte)
 }

@@ -18,8 +18,6 @@ pub fn Filter.restore(saved: [u8], max_bytes: Int) -> (Filter, List<u8>) fails R
         if least <= max_bytes { succeeds } else { fails :needs_more_memory(least) }
       }
     }
-  } by {
-    save_has_its_parts(filter, bookmark, saved)
   }
 
   // The size is known here, so no memory is taken for a ring that isn't there.
@@ -64,9 +62,6 @@ pub fn Restorer.add(edit self, piece: [u8]) fails RestoreRefusal {
         if filter.is_saved_as(@given + rest, bookmark) and filter.bytes() <= @max_bytes { succeeds }
       }
     }
-  } by {
-    save_has_its_parts(filter, bookmark, @given + rest)
-    prove if @given.size >= save_format.header_size { filter.header(bookmark.size).begins(@given) }
   }
 
   earlier = @given
@@ -82,10 +77,6 @@ fn Stage.add(edit self, piece: [u8], max_bytes: Int, earlier: ProofOnly<List<u8>
   proved require @follows(earlier, max_bytes)
   claim if succeeds { @follows(earlier + piece, max_bytes) }
   claim if fails refusal { is_fair(refusal, earlier + piece, max_bytes) }
-
-  prove if earlier.size >= save_format.header_size {
-    (earlier + piece)[..save_format.header_size] == earlier[..save_format.header_size]
-  }
 
   prove every a: Header {
     every b: Header {
@@ -134,7 +125,6 @@ pub fn Restorer.finish(take self) -> (Filter, List<u8>) fails RestoreRefusal {
     save_has_its_parts(filter, bookmark, @given)
     if @stage is :in_body(body) {
       save_format.only_one_header(body.header, filter.header(bookmark.size), @given)
-      prove body.is_body_of(bookmark, filter.ring.words)
     }
   }
 

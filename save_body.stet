@@ -57,10 +57,6 @@ pub fn Body.add(edit self, piece: [u8]) fails RestoreRefusal {
   // The ring's bytes in this piece are from..to.
   from = (@header.ring_start() - @at).clamp(0, piece.size)
   to = (@header.ring_end() - @at).clamp(0, piece.size)
-  spec covered = @given[..min(@at, @header.ring_end()) - save_format.header_size]
-  proof save_format.checksum_carries_on(@header.checksum(), covered, piece[..to])
-  prove (@given + piece)[..min(@at + piece.size, @header.ring_end()) - save_format.header_size]
-    == covered + piece[..to]
 
   @bookmark.extend(piece[..from])
   @checksum = crc.crc64(@checksum, piece[..to])

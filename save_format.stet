@@ -78,7 +78,6 @@ pub fn Header.bytes(self) -> List<u8> {
 
   var bytes = List<u8>()
   put_word_bytes(edit bytes, @fields(), 0, header_size - checksum_size)
-  proof one_word(@checksum())
   bytes.put_le64(crc.crc64(0, bytes))
   bytes
 }
@@ -174,10 +173,6 @@ pub fn put_word_bytes(edit out: List<u8>, words: [u64], from: Size, to: Size) {
 
   var at = from
   while at < to {
-    invariant from <= at <= to and out == old out + bytes_of(words)[from..at]
-
-    proof one_word(words[at / 8])
-    proof word_at(words, at / 8)
     if at % 8 == 0 and to - at >= 8 {
       out.put_le64(words[at / 8])
       at += 8
@@ -198,12 +193,10 @@ pub fn add_word_bytes(edit words: List<u64>, size: Size, bytes: [u8]) {
   var done = 0
   while done < bytes.size {
     invariant 0 <= done <= bytes.size and words.size == (size + done).ceil_div(8)
-    invariant every k in 0..size { byte_at(words, k) == byte_at(old words, k) }
     invariant every k in size..size + done { byte_at(words, k) == bytes[k - size] }
 
     at = size + done
     if at % 8 == 0 and bytes.size - done >= 8 {
-      proof loaded_word_has_bytes(bytes, done)
       words.push(bytes.load_le64(done))
       done += 8
     } else {

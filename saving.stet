@@ -58,7 +58,6 @@ pub fn Filter.saver(self, bookmark: [u8] = []) -> Saver fails SaveRefusal {
   var front = header.bytes()
   checksum = crc.crc64(save_format.header_checksum(front), bookmark)
   proof save_format.one_word(header.checksum())
-  proof save_format.checksum_carries_on(header.checksum(), bookmark, bytes_of(@ring.words))
   front.extend(bookmark)
   Saver { header, front, words: @ring.words, at: 0, checksum }
 }
@@ -97,12 +96,11 @@ fn Saver.advance_to(edit self, end: Size) -> List<u8> {
   (from, to) = (@header.ring_bytes_before(@at), @header.ring_bytes_before(end))
   save_format.put_word_bytes(edit piece, @words, from, to)
   checksum = crc.crc64(@checksum, piece[from_front..])
+
+  // Where the ring is cut makes no difference to the checksum at its end.
   spec ring_bytes = bytes_of(@words)
-  prove piece[from_front..] == ring_bytes[from..to]
-  prove ring_bytes[from..to] + ring_bytes[to..] == ring_bytes[from..]
   proof save_format.checksum_carries_on(@checksum, ring_bytes[from..to], ring_bytes[to..])
   proof save_format.one_word(checksum)
-  prove if end > ring_end { crc.crc64_of(checksum, ring_bytes[to..]) == checksum }
 
   piece.extend(checksum.le_bytes()[max(@at - ring_end, 0)..max(end - ring_end, 0)])
   (@at, @checksum) = (end, checksum)

@@ -1,4 +1,4 @@
-// The terms and lemmas about a filter that proved.stet uses.
+// The terms and lemmas about a filter that proved.stet and restoring.stet use.
 
 part of recently_seen
 
@@ -81,11 +81,7 @@ internal proof fn same_save_same_filter(
   claim a.is_same_as(b) and a_bookmark == b_bookmark
 
   header = a.header(a_bookmark.size)
-  save_has_its_parts(a, a_bookmark, bytes)
-  save_has_its_parts(b, b_bookmark, bytes)
   save_format.only_one_header(header, b.header(b_bookmark.size), bytes)
-  prove bytes[header.ring_start()..header.ring_end()] == bytes_of(a.ring.words)
-  prove bytes[header.ring_start()..header.ring_end()] == bytes_of(b.ring.words)
   save_format.same_bytes_same_words(a.ring.words, b.ring.words)
 }
 
@@ -101,8 +97,6 @@ internal proof fn same_header_same_size(
   require a_bytes[..save_format.header_size] == b_bytes[..save_format.header_size]
   claim a_bytes.size == b_bytes.size
 
-  save_has_its_parts(a, a_bookmark, a_bytes)
-  save_has_its_parts(b, b_bookmark, b_bytes)
   save_format.only_one_header(a.header(a_bookmark.size), b.header(b_bookmark.size), a_bytes)
 }
 
@@ -112,8 +106,6 @@ internal proof fn save_has_right_checksums(filter: Filter, bookmark: [u8], bytes
 
   header = filter.header(bookmark.size)
   covered = bookmark + bytes_of(filter.ring.words)
-  save_has_its_parts(filter, bookmark, bytes)
   save_format.header_is_its_fields(header, bytes)
-  prove bytes[save_format.header_size..header.ring_end()] == covered
   save_format.load_is_word(bytes, header.ring_end(), crc.crc64_of(header.checksum(), covered))
 }

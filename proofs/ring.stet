@@ -76,10 +76,6 @@ proof fn restored_bit_after_add(
   spec next = earlier.shape.latest_after(latest, added)
   claim later.was_restored(restored, next.size, hash, depth)
     == (depth >= sunk and earlier.was_restored(restored, latest.size, hash, depth - sunk))
-
-  prove later.adds_above(depth + 1) == earlier.adds_above(depth - sunk + 1) + 1
-  prove later.adds_above(depth + 1) <= later.shape.slices() * later.shape.generation
-  prove if depth >= sunk { later.slot_at(depth) == earlier.slot_at(depth - sunk) }
 }
 
 // A ring that has just been restored has no adds to account for its bits.

@@ -9,7 +9,6 @@ proof fn sound_body_is_true(body: Body) {
 
   if body.at == body.header.save_size() {
     save_format.load_is_word(body.stated_checksum, 0, body.checksum)
-    prove body.given[..body.given.size - 8] == body.bookmark + bytes_of(body.words)
   }
 }
 
@@ -19,6 +18,5 @@ proof fn true_body_is_sound(body: Body, bookmark: [u8], words: [u64]) {
   claim body.words == words
 
   save_format.load_is_word(body.stated_checksum, 0, body.checksum)
-  prove body.given[..body.given.size - 8] == bookmark + bytes_of(words)
   save_format.same_bytes_same_words(body.words, words)
 }

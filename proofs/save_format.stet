@@ -7,27 +7,15 @@ pub proof fn one_word(word: u64) {
   claim bytes_of([word]) == word.le_bytes()[..]
 }
 
-proof fn word_at(words: [u64], at: Int) {
-  require 0 <= at < words.size
-  claim bytes_of(words)[8 * at..8 * at + 8] == bytes_of([words[at]])
-}
-
 pub proof fn checksum_carries_on(start: u64, first: [u8], second: [u8]) {
   claim crc.crc64_of(crc.crc64_of(start, first), second) == crc.crc64_of(start, first + second)
 
-  if second.size > 0 {
-    checksum_carries_on(start, first, second[..second.size - 1])
-    prove (first + second)[..first.size + second.size - 1] == first + second[..second.size - 1]
-  }
+  if second.size > 0 { checksum_carries_on(start, first, second[..second.size - 1]) }
 }
 
 pub proof fn load_is_word(bytes: [u8], at: Int, word: u64) {
   require 0 <= at <= bytes.size - 8
   claim (bytes.load_le64(at) == word) == (bytes[at..at + 8] == bytes_of([word]))
-
-  one_word(word)
-  prove bytes_of([word]).load_le64(0) == word
-  loads_same(bytes, at, bytes_of([word]), 0)
 }
 
 proof fn loads_are_words(bytes: [u8], words: [u64]) {
@@ -35,15 +23,8 @@ proof fn loads_are_words(bytes: [u8], words: [u64]) {
   claim (bytes[..8 * words.size] == bytes_of(words))
     == every at in 0..words.size { bytes.load_le64(8 * at) == words[at] }
 
-  if bytes[..8 * words.size] == bytes_of(words) {
-    prove every at in 0..words.size { bytes.load_le64(8 * at) == words[at] } by {
-      word_at(words, at)
-      load_is_word(bytes, 8 * at, words[at])
-    }
-  } else if every at in 0..words.size { bytes.load_le64(8 * at) == words[at] } {
-    prove every k in 0..8 * words.size { bytes[k] == byte_at(words, k) } by {
-      loaded_word_has_bytes(bytes, 8 * (k / 8))
-    }
+  if every at in 0..words.size { bytes.load_le64(8 * at) == words[at] } {
+    prove every k in 0..8 * words.size { bytes[k] == byte_at(words, k) }
   }
 }
 
@@ -66,8 +47,6 @@ pub proof fn header_is_its_fields(header: Header, bytes: [u8]) {
 
   loads_are_words(bytes, header.fields())
   load_is_word(bytes, 88, header.checksum())
-  prove (bytes[..header_size] == header.encoded())
-    == (bytes[..88] == bytes_of(header.fields()) and bytes[88..96] == bytes_of([header.checksum()]))
 }
 
 pub proof fn only_one_header(a: Header, b: Header, bytes: [u8]) {
@@ -83,7 +62,6 @@ pub proof fn same_bytes_same_words(a: [u64], b: [u64]) {
   claim a == b
 
   loads_are_words(bytes_of(a), a)
-  loads_are_words(bytes_of(a), b)
 }
 
 pub spec fn has_right_checksums(bytes: [u8]) -> Bool {
@@ -97,19 +75,10 @@ pub proof fn checksums_show_change(bytes: [u8], at: Int, byte: u8) {
   require has_right_checksums(bytes) and 0 <= at < bytes.size and byte != bytes[at]
   claim not has_right_checksums(bytes.with_item_at(at, byte))
 
-  changed = bytes.with_item_at(at, byte)
   end = bytes.size - checksum_size
-  loads_same(bytes, 88, changed, 88)
-  loads_same(bytes, end, changed, end)
   if at < 88 {
-    prove changed[..88] == bytes[..88].with_item_at(at, byte)
     crc.crc64_shows_change(0, bytes[..88], at, byte)
-  } else if at < header_size {
-    prove changed[..88] == bytes[..88]
-  } else if at < end {
-    prove changed[header_size..end] == bytes[header_size..end].with_item_at(at - header_size, byte)
+  } else if header_size <= at < end {
     crc.crc64_shows_change(bytes.load_le64(88), bytes[header_size..end], at - header_size, byte)
-  } else {
-    prove changed[header_size..end] == bytes[header_size..end]
   }
 }
