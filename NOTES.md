@@ -1,7 +1,10 @@
 # Notes
 
 ## Open questions about the spec
-None.
+- **May a forged header end a restore in pieces, if `max_bytes` is more than the machine has?** It
+  can, as a ring that the machine can't hold. A `Restorer` can't know whether the ring will really
+  follow, and reserves all of it at once. Growing it as the bytes came could copy it, and break
+  rule 12. A limit that the machine can meet is safe, and `Filter.restore` checks the size first.
 
 ## Rules that must always hold
 1. If I added an item within the window, I'm told that it was seen.

@@ -29,6 +29,10 @@ That handles the first two and skips the third. demo/main.stet also shows ages a
 | `age(item)` | Returns roughly how many adds ago it was last added, or none if it isn't seen |
 | `window`, `bytes()`, `error_rate()` | The window, the memory taken, and a bound on the chance of a mistake at the filter's fullest |
 | `age_step()`, `forgotten_after()` | How fine the ages are, and the age at which nothing is left of an item |
+| `save(bookmark = [])` | Returns the filter and up to 4,096 bytes of your own as a save, or fails with a `SaveRefusal` |
+| `Filter.restore(saved, max_bytes)` | Returns the filter and the bookmark, or fails with a `RestoreRefusal` |
+| `saver(bookmark = [])`, then `next(size)` | Gives the same save in pieces, and then none |
+| `Restorer.new(max_bytes)`, then `add(piece)` and `finish()` | Restores a save from pieces, however they're cut |
 
 A `Refusal` is `:needs_more_memory(bytes)`, with the least `max_bytes` that would be accepted,
 `:out_of_reach` if none would, `:window_not_positive`, or `:error_rate_out_of_range`.
@@ -52,7 +56,7 @@ mistaken match means nothing.
   each match in your own records.
 - **The hash is XXH64, which isn't cryptographic.** Someone who chooses the items can cause mistakes
   on purpose, whatever the seed. They can't make the filter miss an item in its window.
-- **A filter lives in memory,** and starts empty when the program does.
+- **A filter lives in memory.** To keep it across a restart, save it.
 
 These are from bench/main.stet, with 8-byte items on one core of a Xeon server.
 
@@ -67,11 +71,110 @@ Those are means. Once in every `age_step()` adds, an add also wipes one slice of
 `Filter.new` searches for its ring, which takes about 5 ms for a window of 10,000, 40 ms for a
 million, and 100 ms for the largest.
 
+## Saving and resuming
+The package turns a filter into bytes and back, and you store them. This consumer, from
+demo/resume.stet, keeps its position in the stream as the bookmark.
+
+```stet
+import io
+import local/recently_seen { Filter, Restorer }
+
+const max_bytes = 8_000_000
+
+fn resume() -> (Filter, Int) {
+  file = io.open("seen.save") catch io.Error { reason: :missing, .. } {
+    return (Filter.new(window: 10_000, error_rate: 1e-6, max_bytes), 0)
+  }
+
+  var restorer = Restorer.new(max_bytes)
+  file.read_with(piece => restorer.add(piece))
+  (seen, bookmark) = restorer.finish()
+  (seen, bookmark.to_int() else panic("the bookmark is an offset"))
+}
+
+// The old file stays in place until the whole of the new one is on the disk.
+fn save(seen: Filter, offset: Int) {
+  var saver = seen.saver(bookmark: "{offset}")
+  io.save_with("seen.save", write => {
+    while saver.next(65_536) is some(piece) { write(piece) }
+  })
+}
+
+fn consume(stream: [Text]) {
+  var (seen, start) = resume()
+  for offset in start..stream.size {
+    id = stream[offset]
+    if seen.has(id) { Console.print("skipping {id}") } else { Console.print("handling {id}") }
+    seen.add(id)
+  }
+
+  if stream.size > start { save(seen, stream.size) }
+}
+```
+
+- **Adds after the last save are lost.** A restored filter hasn't seen them, so those messages are
+  handled again. A consumer that runs for long should save as often as it can afford to.
+- **A restored filter is the one that was saved,** with the same figures, answers and ages, now and
+  after any more adds. It has taken all of its memory, and never grows.
+- **Pieces need no second copy of the filter.** They can be any size from one byte up, and take a few
+  KB besides the piece in hand. `save` and `restore` need room for the filter and its whole save.
+  Either way, 662 MB takes about 0.4 s in each direction, besides your storage.
+- **You can't add between the pieces of a save.** The saver borrows the filter, so that doesn't
+  compile. Nor can you use a partly restored filter, since only `finish` returns one.
+- **To compare two filters, compare their saves.** The same settings, seed, adds and bookmark give
+  the same bytes on any machine, whatever restores came between.
+
+A `SaveRefusal` is `:bookmark_too_long` or `:piece_size_not_positive`. A `RestoreRefusal` is one of
+these. Each prints as a readable message.
+
+| Refusal | Why |
+|-|-|
+| `:not_a_save` | The bytes don't begin with the whole mark |
+| `:unknown_version(version)` | This release doesn't know that format. Later ones will still read version 1 |
+| `:damaged` | It's cut short, followed by extra bytes or altered, or its figures contradict each other |
+| `:needs_more_memory(bytes)` | The limit is under the saved filter's `bytes()`. The header shows this, before the memory is taken or the rest is checked |
+
+### The format
+A save is 104 bytes larger than `bytes()` plus the bookmark. Each number is unsigned, 64 bits and
+little-endian.
+
+| Offset | What | Rule |
+|-:|-|-|
+| 0 | The mark | `RSFILTER` in ASCII |
+| 8 | The version | 1 |
+| 16 | `window` | Over (`spare` - 1) × `step`, and at most `spare` × `step` |
+| 24 | `seed` | |
+| 32 | `run`, the slices that an add writes to | 1 to 80 |
+| 40 | `spare`, the other slices | 1 to 4,096 |
+| 48 | `step`, the adds between turns of the ring | 1 to 2^48, and at most `window` / 8, rounded up |
+| 56 | `words`, the numbers in a slice | At least 1, and at most 2^45 in the whole ring |
+| 64 | `newest`, the slot of the newest slice | Under `run` + `spare` |
+| 72 | The adds since the last turn | At most `step`. If it's 0, so are `newest` and the whole ring |
+| 80 | The bookmark's size | At most 4,096 |
+| 88 | The header's checksum | The CRC-64/XZ of bytes 0 to 87 |
+| 96 | The bookmark | |
+| Next | The ring: `run` + `spare` slices, from slot 0 up | |
+| Last 8 | The checksum | The CRC-64/XZ of all the earlier bytes, apart from 88 to 95 |
+
+Slices get older from slot `newest` upward, and wrap around. For an item's bit in a slot, let x be
+SplitMix64's mix of XXH64(item, `seed`) + slot × 0x9e3779b97f4a7c15, modulo 2^64. It's bit x mod 64
+of the slice's number x × `words` / 2^64, rounded down.
+
+### What damage is detected
+- A save is always refused if it's cut short, has bytes added at the end, or has one byte changed.
+- Other accidents, such as a save that's partly written over an older one, get past a checksum with
+  a chance of about 1 in 2^64.
+- Damage to the mark or the version shows as `:not_a_save` or `:unknown_version`.
+- **A consistent forgery isn't detected.** Anyone who can write your saves can make the checksums
+  right, and so make a filter miss items. They can't make a restore panic, or exceed `max_bytes`.
+- Nor is a sound save that's out of date, or another consumer's. Use the bookmark to tell.
+
 ## Limits
 - **`max_bytes` and `bytes()` leave out the allocator's rounding.** The runtime puts a large ring in
   pages of 2 MiB, so allow for one more. One filter under a limit of 6.0 MB took 6.4 MB.
 - **A ring that the machine can't hold isn't refused.** Only `max_bytes` is checked, and the program
-  ends if the memory isn't there. So state a limit that the machine can meet.
+  ends if the memory isn't there. So state a limit that the machine can meet. That goes for
+  restoring too, and a `Restorer` reserves the ring on the word of the header, even a forged one.
 - **The lowest error rate is just over `window` / 2^64,** since hashes have 64 bits. That's about
   6e-17 for a window of 1,000, 6e-14 for a million, and 6e-12 for 100 million. A lower one is
   `:out_of_reach`.
@@ -86,7 +189,8 @@ These hold for every setting, seed and stream. The ones about several calls are 
   or since. Each add of it starts a whole new window. A new filter has seen nothing.
 - **What a filter holds.** An add sets one bit in each of the newest few slices, chosen from the
   XXH64 of the whole item. The ring has just the bits that the last `forgotten_after()` adds set in
-  slices that haven't been wiped since, and `has` and `age` answer from exactly those.
+  slices that haven't been wiped since, and `has` and `age` answer from exactly those. A restored
+  ring starts with just the bits of its save, and each goes when its slice is wiped.
 - **Forgetting.** Once `forgotten_after()` more adds have followed an item, every answer is the same
   as if any other item had been added in its place. That's fewer adds than the window and 81 of
   `age_step()`.
@@ -98,11 +202,20 @@ These hold for every setting, seed and stream. The ones about several calls are 
 - **Refusals.** `:window_not_positive` and `:error_rate_out_of_range` are given just when they apply,
   in that order. The size in `:needs_more_memory` is exactly the least limit that's accepted, and a
   filter takes at most a quarter more. What's `:out_of_reach` at one limit is so at all of them.
-- `add`, `has` and `age` never allocate, and always finish. No call panics, though `Filter.new` can
-  run the machine out of memory.
+- **Saving.** A filter is saved unless the bookmark is over 4,096 bytes. The save is 104 bytes more
+  than `bytes()` and the bookmark, and pieces of any sizes join to it. Two saves are equal just when
+  their windows, seeds, rings and bookmarks are.
+- **Restoring.** Whole or in any pieces, a save is accepted if its filter's `bytes()` is within the
+  limit, and is otherwise refused as needing that much. The bookmark comes back, and the filter has
+  the original's figures, answers, ages and saves, then and after any more adds.
+- **Damage.** Whatever the bytes, a restore only returns a filter whose ring fits the limit, and whose
+  save is exactly those bytes. A save that's cut short, extended or changed in one byte is refused.
+- `add`, `has` and `age` never allocate, and always finish. No call panics, though making, saving or
+  restoring a filter can run the machine out of memory.
 
 The proofs assume the claims of Stet's std and xxh. They say nothing about chance, or about how
-evenly hashes are spread over a slice. No rule is left to a check at run time.
+evenly hashes are spread over a slice. Damage is found by checks that run on every restore, and no
+other rule is left to a check at run time.
 
 ## What's only tested
 - **That `error_rate()` is the true rate.** The formula takes the hash to be as good as random.
@@ -118,3 +231,14 @@ evenly hashes are spread over a slice. No rule is left to a check at run time.
   they leave it. Both are tested on windows of some thousands, at targets from 0.1 to 1e-9.
 - **That the process itself takes about `bytes()` for a filter, and then doesn't grow** over ten
   million adds (test/long_stream.stet, on a system that has /proc).
+- **That a save has the format above, on any machine.** It's compared with one that a separate
+  program wrote (tests/version_1.save), which every release has to restore. That test also passes with
+  `--js` and `--wasm`, which the gate doesn't run.
+- **Which refusal damage gets,** and that it's never `:needs_more_memory` for a save that fitted.
+  That's tried on every prefix and every changed bit of one save, on saves that were partly written
+  over, and on forged figures.
+- **That a refusal for memory comes before any is taken, and that pieces take little.** A 66 MB
+  filter is saved to a file, and restored in another process that then adds to it
+  (test/large_save.stet, with /proc). Each may peak 1 MB, a piece and a 2 MiB page above a process
+  that only fills the filter. They measure under 0.3 MB above, as they do at 662 MB.
+- **That adding between pieces doesn't compile** (test/misuse.sh).

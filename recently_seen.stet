@@ -5,6 +5,8 @@
 //     if not seen.has(id) { handle(message) }
 //     seen.add(id)
 //
+// To carry on after a restart, store `seen.save()`, and give those bytes to `Filter.restore`.
+//
 // Careful: a new item is sometimes reported as seen. The hash isn't cryptographic, so someone who
 // chooses the items can make that happen on purpose.
 
