@@ -1,14 +1,24 @@
 # Notes
 
 ## Open questions about the spec
-- **May a forged header end a restore in pieces, if `max_bytes` is more than the machine has?** It
-  can, as a ring that the machine can't hold. A `Restorer` can't know whether the ring will really
-  follow, and reserves all of it at once. Growing it as the bytes came could copy it, and break
-  rule 12. A limit that the machine can meet is safe, and `Filter.restore` checks the size first.
+- **May a repeat use up the window, if it's too old to be free?** It does. The ticket says that no
+  repeat given to `check_and_add` should, but one whose age isn't 0 has to be written again (rules 2
+  and 7), and writes that didn't count would overfill the ring (rule 5). So it counts as one add, and
+  is then free until the next step. A storm that cycles through more messages than `age_step()` can
+  still push the others out.
+- **May rule 15 give way when the error rate is over 0.7?** It does, by at most one `age_step()`. A
+  new item that's mistaken for one of age 0 looks just like a free repeat, so it doesn't count, and
+  the ring runs fuller. At 0.99 that would break rule 5, and at 0.9999 the ring would stop turning
+  and break rule 6. So if a slice has under 3 bits for each add in a step, repeats are only free just
+  after the step's first add.
+- **Is what's left of that effect close enough for rule 5?** We take it to be, since only counting
+  every repeat would remove it. With `check_and_add`, the rate can be over `error_rate()` by a part
+  in 10,000 at a target of 0.01 or under, and by a part in 100 at any.
 
 ## Rules that must always hold
 1. If I added an item within the window, I'm told that it was seen.
-2. When I add an item again, it gets a whole new window, even if it was still reported as seen.
+2. When I add an item again, by either call, it gets a whole new window, even if it was still
+   reported as seen.
 3. My filter never takes more memory than it did when I made or restored it, however long the stream
    runs.
 4. I get a filter that fits my memory, my window and my error target, or a refusal if no ring does.
@@ -25,8 +35,13 @@
     restores came between, and however it's cut into pieces.
 12. Saving or restoring in pieces takes at most 1 MB besides the filter and the piece in hand.
 13. A save that I make now can be restored by every later release.
+14. `check_and_add` tells me just what `has` would have told me.
+15. However many times in a row I give one message to `check_and_add`, the other messages lose no
+    more of their window than if I had given it once. The second question above has the exception.
 
 ## Other rules
+- The window and ages are measured in the adds that count. Every `add` counts. `check_and_add` is
+  free, and changes nothing, if the item's age is 0. Otherwise it's exactly an `add`.
 - `max_bytes` and `bytes()` count the ring. They leave out the Filter's own few numbers, and the
   allocator's rounding.
 - All of the memory is taken, and written to, by the time that a filter is made or restored. If
