@@ -27,7 +27,8 @@ import ./sizing
 pub type Refusal = sizing.Refusal
 
 pub type Filter {
-  // The items of this many of the latest adds are always reported as seen.
+  // The items of this many of the latest adds are always reported as seen. A free repeat (see
+  // `check_and_add`) isn't counted as an add, here or in any age.
   pub readonly window: Int,
   seed: u64,
   ring: Ring,
@@ -113,6 +114,22 @@ pub fn Filter.add(edit self, item: [u8]) {
   @ring.add(hash)
   proof ring.add_keeps_just_the_latest(old @ring, @ring, @restored, @latest, hash)
   @latest = proof_only(@ring.shape.latest_after(@latest, hash))
+}
+
+// Returns what `has` would, and remembers the item for a whole window from now. A repeat whose age
+// is 0 is free: it doesn't count as an add, so a storm of them makes nothing else older. Any other
+// item counts, just as it does for `add`.
+//
+// Careful: if you handle the item after this call, and that fails, its retry looks like a repeat.
+pub fn Filter.check_and_add(edit self, item: [u8]) -> Bool {
+  claim never allocates
+  claim terminates
+
+  // An item of age 0 has all the bits that an add would set. An older one has to be written again
+  // to be renewed, and that has to count, since a slice only has room for so many items.
+  age = @age(item)
+  if age != 0 { @add(item) }
+  age is not none
 }
 
 // Whether the item seems to have been added lately. False means that it certainly wasn't added
