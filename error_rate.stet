@@ -13,6 +13,11 @@ pub fn at_fullest(shape: Shape) -> F64 {
   expected_runs(shape) + same_hash
 }
 
+// Whether a slice has under 3 bits for each add in a generation, which takes an error rate over
+// 0.7. In any other ring, so few new hashes match the newest run that leaving them out of the count
+// adds less than a part in 100 to the rate.
+pub fn is_crowded(shape: Shape) -> Bool { 64 * shape.slice_words < 3 * shape.generation }
+
 // Returns the mean number of separate runs that a new hash finds. That's no less than the chance
 // that it finds any, and hardly more when the chance is small.
 fn expected_runs(shape: Shape) -> F64 {

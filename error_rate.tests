@@ -22,14 +22,16 @@ fn exact_chance(shape: Shape) -> F64 {
 }
 
 // Works out the same chance a slice at a time, which is quick enough for the longest rings.
-fn exact_chance_by_streaks(shape: Shape) -> F64 {
+fn exact_chance_by_streaks(shape: Shape) -> F64 { exact_chance_with(shape, F64(shape.generation)) }
+
+fn exact_chance_with(shape: Shape, hashes_per_turn: F64) -> F64 {
   log_stays_clear = (-1.0 / F64(64 * shape.slice_words)).log1p()
 
   // streaks[n] is the chance that there's been no run yet, and that just the last n slices agree.
   var streaks = List.filled(shape.run, 0.0), total = 0.0
   streaks[0] = 1.0
   for depth in 0..shape.run + shape.spare {
-    fill = -(log_stays_clear * F64(min(depth + 1, shape.run) * shape.generation)).expm1()
+    fill = -(log_stays_clear * F64(min(depth + 1, shape.run)) * hashes_per_turn).expm1()
     no_run_yet = 1.0 - total
     total += streaks[shape.run - 1] * fill
     for n in reverse 1..shape.run { streaks[n] = streaks[n - 1] * fill }
@@ -88,4 +90,50 @@ test "a chosen ring's exact chance meets the target, and the bound is close to i
 test "the largest slices still leave the chance that two items have the same hash" {
   shape = Shape { run: 80, spare: 48, generation: 1 << 25, slice_words: 1 << 45 }
   expect at_fullest(shape) == F64(2).powi(-32)
+}
+
+// A generation that's over a third of a slice is at least 22, so there are at least 8 in a window.
+// The rate only grows with more of them, and with fuller slices.
+test "a ring that's only just crowded has an error rate over 0.7" {
+  slice_words = each(1, 3, 1000, 1 << 30)
+  generation = 64 * slice_words / 3 + 1
+  shape = Shape { run: each(1..=ring.max_run), spare: 8, generation, slice_words }
+  expect is_crowded(shape) and not is_crowded(Shape { ..shape, generation: generation - 1 })
+  expect at_fullest(shape) > 0.7
+}
+
+// Returns how many new hashes a generation takes in, if those that match the newest run aren't
+// counted. A longer generation makes more of them match, so this repeats until it settles.
+fn generation_with_free_matches(shape: Shape) -> F64 {
+  log_stays_clear = (-1.0 / F64(64 * shape.slice_words)).log1p()
+  var length = F64(shape.generation)
+  for _ in 0..20 {
+    var matching = 0.0
+    for sample in 0..50 {
+      var chance = 1.0
+      in_newest = (F64(sample) + 0.5) / 50.0 * (length - 1.0)
+      for depth in 0..shape.run {
+        chance *= -(log_stays_clear * (in_newest + F64(depth) * length)).expm1()
+      }
+
+      matching += chance / 50.0
+    }
+
+    length = F64(shape.generation) / (1.0 - matching)
+  }
+
+  length
+}
+
+// The small windows were the worst in a search of those up to 700.
+test "mistaken matches that don't count add little to the rate, unless the ring is crowded" {
+  window = each(33, 105, 417, 505, 1000, 100_000)
+  target = each(1e-6, 1e-3, 0.01, 0.1, 0.38, 0.7, 0.75, 0.87, 0.99)
+  for shape in [tightest_shape(window, target), sizing.choose_shape(window, target, 1 << 40)] {
+    if target > 0.7 and is_crowded(shape) { continue }
+
+    exact = exact_chance_with(shape, generation_with_free_matches(shape))
+    expect not is_crowded(shape)
+    expect exact <= at_fullest(shape) * if target <= 0.01 { 1.0001 } else { 1.01 }
+  }
 }

@@ -118,7 +118,8 @@ pub fn Filter.add(edit self, item: [u8]) {
 
 // Returns what `has` would, and remembers the item for a whole window from now. A repeat whose age
 // is 0 is free: it doesn't count as an add, so a storm of them makes nothing else older. Any other
-// item counts, just as it does for `add`.
+// item counts, just as it does for `add`. If the error rate is over 0.7, up to an `age_step` of a
+// storm's repeats may count too.
 //
 // Careful: if you handle the item after this call, and that fails, its retry looks like a repeat.
 pub fn Filter.check_and_add(edit self, item: [u8]) -> Bool {
@@ -128,8 +129,14 @@ pub fn Filter.check_and_add(edit self, item: [u8]) -> Bool {
   // An item of age 0 has all the bits that an add would set. An older one has to be written again
   // to be renewed, and that has to count, since a slice only has room for so many items.
   age = @age(item)
-  if age != 0 { @add(item) }
+  if age != 0 or not @allows_free_repeats() { @add(item) }
   age is not none
+}
+
+// A new item that's mistaken for one of age 0 is free too. In a crowded ring, so many would be that
+// it would overfill, or never turn again. So there a storm counts until it starts a new slice.
+fn Filter.allows_free_repeats(self) -> Bool {
+  not rates.is_crowded(@ring.shape) or @ring.adds_since_turn == 1
 }
 
 // Whether the item seems to have been added lately. False means that it certainly wasn't added

@@ -158,3 +158,36 @@ test "it keeps its promises when it's mixed with adds and restarts" (
     }
   }
 }
+
+// At these targets, many new items are mistaken for repeats of age 0. If those were all free, the
+// rate at 0.99 would be 0.996, and at 0.9999 the ring would stop turning.
+test "at the loosest targets, new items still meet the error rate and push old ones out" {
+  set_time_limit(120s)
+  var filter = Filter.new(10_000, each(0.99, 0.9999), limit), mistakes = 0
+  for n in 0..100_000 {
+    was_seen = filter.check_and_add("m{n}")
+    if n >= 50_000 { mistakes += Int(was_seen) }
+  }
+
+  // At 0.9999, the bound leaves only 6 items that aren't mistaken, so this allows for chance.
+  expect F64(mistakes) <= filter.error_rate() * 50_000.0 + 5.0
+
+  // This is the header's `newest`, which moves at each turn.
+  newest = filter.save().le64(64)
+  for n in 0..2 * filter.age_step() { _ = filter.check_and_add("later {n}") }
+  expect filter.save().le64(64) != newest
+}
+
+test "at the loosest targets, a storm costs at most a step more than one add" {
+  var filter = Filter.new(1000, 0.99, limit)
+  add_items(edit filter, 0, 1000 + each(0..125))
+
+  var plain = copy filter, saves = List<List<u8>>()
+  for _ in 0..=filter.age_step() {
+    plain.add("poison")
+    saves.push(plain.save())
+  }
+
+  for _ in 0..1500 { _ = filter.check_and_add("poison") }
+  expect saves.has(filter.save())
+}
