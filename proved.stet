@@ -34,6 +34,85 @@ pub fn add_then_continue(edit filter: Filter, item: [u8], later: [List<u8>]) {
   }
 }
 
+pub type Call = add | check_and_add
+
+fn make_call(edit filter: Filter, call: Call, item: [u8]) {
+  match call {
+    :add => filter.add(item)
+    :check_and_add => _ = filter.check_and_add(item)
+  }
+}
+
+// Gives an item by either call, and then any mix of calls. Returns how many of those counted.
+pub fn mix_calls(
+  edit filter: Filter,
+  first: Call,
+  item: [u8],
+  later: [(Call, List<u8>)],
+) -> ProofOnly<Int> {
+  claim 0 <= result <= later.size
+
+  // The item has a whole window of calls that count, and only those make it older.
+  claim if result < old filter.window { filter.has(item) }
+  claim if filter.age(item) is some(age) { age <= result }
+
+  make_call(edit filter, first, item)
+  spec var counted = 0
+  for done, (call, other) in later {
+    invariant 0 <= counted <= done
+    invariant if counted <= filter.reach() { filter.age(item) is some(age) and age <= counted }
+
+    spec counted += Int(call is :add or not filter.is_free(other))
+    make_call(edit filter, call, other)
+  }
+
+  proof_only(counted)
+}
+
+// Gives an item to one copy of a filter by `check_and_add`, and to another by `add`.
+pub fn give_or_add(start: Filter, item: [u8]) -> (Filter, Filter) {
+  // A new item is added in just the same way, as is any other that isn't free.
+  claim if not start.has(item) or not start.is_free(item) { result.0.is_same_as(result.1) }
+
+  var given = copy start, added = copy start
+  _ = given.check_and_add(item)
+  added.add(item)
+  (given, added)
+}
+
+// Returns the filter after it's given an item once, and after any number of repeats in a row.
+pub fn storm(start: Filter, item: [u8], repeats: Size) -> (Filter, Filter) {
+  claim if not start.is_crowded() { identical(result.1, result.0) }
+
+  // Even in a crowded filter, another item loses at most one more step of its window.
+  claim every other: [u8] {
+    if result.0.age(other) is some(before) and before + start.age_step() <= start.reach() {
+      result.1.age(other) is some(after) and after <= before + start.age_step()
+    }
+  }
+
+  var once = copy start
+  _ = once.check_and_add(item)
+
+  var stormed = copy once
+  spec var counted = 0
+  for _ in 0..repeats {
+    invariant stormed.age(item) == 0 and stormed.has_same_shape(start)
+    invariant if not start.is_crowded() { identical(stormed, once) }
+    invariant 0 <= counted and counted + stormed.repeats_left_to_count() <= start.age_step()
+    invariant every other: [u8] {
+      if once.age(other) is some(before) and before + counted <= start.reach() {
+        stormed.age(other) is some(after) and after <= before + counted
+      }
+    }
+
+    spec counted += Int(not stormed.is_free(item))
+    _ = stormed.check_and_add(item)
+  }
+
+  (once, stormed)
+}
+
 // Runs a filter through two streams that have different pasts of the same length, and then the same
 // items. It can start in any state.
 pub fn diverge_then_continue(
@@ -114,8 +193,8 @@ pub proof fn saves_compare_filters(a: Filter, a_bookmark: [u8], b: Filter, b_boo
   }
 }
 
-// Gives the same items to two filters that are the same, such as one and its restored copy.
-pub fn continue_both(edit first: Filter, edit second: Filter, later: [List<u8>]) {
+// Makes the same calls on two filters that are the same, such as one and its restored copy.
+pub fn continue_both(edit first: Filter, edit second: Filter, later: [(Call, List<u8>)]) {
   proved require first.is_same_as(second)
 
   // They stay the same, so this holds through any number of restarts.
@@ -130,11 +209,11 @@ pub fn continue_both(edit first: Filter, edit second: Filter, later: [List<u8>])
     and first.forgotten_after() == second.forgotten_after()
     and identical(first.error_rate(), second.error_rate())
 
-  for item in later {
+  for (call, item) in later {
     invariant first.is_same_as(second)
 
-    first.add(item)
-    second.add(item)
+    make_call(edit first, call, item)
+    make_call(edit second, call, item)
   }
 }
 

@@ -125,6 +125,10 @@ pub fn Filter.add(edit self, item: [u8]) {
 pub fn Filter.check_and_add(edit self, item: [u8]) -> Bool {
   claim never allocates
   claim terminates
+  claim result == (old self).has(item)
+  claim @age(item) == 0
+  claim if (old self).is_free(item) { identical(self, old self) }
+  claim @is_free(item) or @is_crowded()
 
   // An item of age 0 has all the bits that an add would set. An older one has to be written again
   // to be renewed, and that has to count, since a slice only has room for so many items.
@@ -199,6 +203,14 @@ fn Filter.hash(self, item: [u8]) -> u64 {
 
 // The age up to which an item's run is sure to be whole. It's the window, rounded up to a step.
 pub spec fn Filter.reach(self) -> Int { @ring.shape.spare * @ring.shape.generation }
+
+// Whether the slices are so full that some repeats of age 0 have to count.
+pub spec fn Filter.is_crowded(self) -> Bool { 64 * @ring.shape.slice_words < 3 * @age_step() }
+
+// Whether `check_and_add` would leave this item out of the count.
+pub spec fn Filter.is_free(self, item: [u8]) -> Bool {
+  @age(item) == 0 and (not @is_crowded() or @ring.adds_since_turn == 1)
+}
 
 // The claims hash an item for themselves, so that they'd notice if `hash` left out any of it.
 spec fn Filter.full_hash(self, item: [u8]) -> u64 { xxh.xxh64_spec(item, @seed) }
