@@ -98,7 +98,11 @@ pub fn storm(start: Filter, item: [u8], repeats: Size) -> (Filter, Filter) {
   spec var counted = 0
   for _ in 0..repeats {
     invariant stormed.age(item) == 0 and stormed.has_same_shape(start)
+
+    // The first call left the item at age 0, so every repeat is free.
     invariant if not start.is_crowded() { identical(stormed, once) }
+
+    // In a crowded filter, they only count until one starts a new slice.
     invariant 0 <= counted and counted + stormed.repeats_left_to_count() <= start.age_step()
     invariant every other: [u8] {
       if once.age(other) is some(before) and before + counted <= start.reach() {
