@@ -1,4 +1,5 @@
-// Runs a large filter through several laps of its ring, and watches the process's real memory.
+// Runs a large filter through several laps of its ring and a storm of retries, and watches the
+// process's real memory.
 
 import io
 import recently_seen { Filter }
@@ -51,6 +52,14 @@ fn main() {
 
   Console.print("{mistakes} mistakes in {adds} new items")
   check("the error target is met", F64(mistakes) <= error_rate * F64(adds))
+
+  for _ in 0..2 * window {
+    check("a repeat is seen", filter.check_and_add("message-{adds - 1}"))
+  }
+
+  for n in adds - window..adds {
+    check("a storm leaves the whole window seen", filter.has("message-{n}"))
+  }
 
   if at_start is some(before) and resident_bytes() is some(after) {
     Console.print("the process grew from {before} to {after} bytes")
