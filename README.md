@@ -26,6 +26,7 @@ That handles the first two and skips the third. demo/main.stet also shows ages a
 | `Filter.new(window, error_rate, max_bytes, seed = 0)` | Makes an empty filter, or fails with a `Refusal` |
 | `add(item)` | Remembers some text or bytes for a whole window from now |
 | `has(item)` | Says whether the item seems to have been added lately |
+| `check_and_add(item)` | Returns what `has` would, and adds the item. A storm of repeats doesn't use up the window |
 | `age(item)` | Returns roughly how many adds ago it was last added, or none if it isn't seen |
 | `window`, `bytes()`, `error_rate()` | The window, the memory taken, and a bound on the chance of a mistake at the filter's fullest |
 | `age_step()`, `forgotten_after()` | How fine the ages are, and the age at which nothing is left of an item |
@@ -38,8 +39,16 @@ A `Refusal` is `:needs_more_memory(bytes)`, with the least `max_bytes` that woul
 `:out_of_reach` if none would, `:window_not_positive`, or `:error_rate_out_of_range`.
 
 ## What to expect
-The window and ages are counted in calls of `add`, repeats included, and not in time. To cover an
-hour of a stream that peaks at 500 messages a second, ask for a window of 1,800,000.
+The window and ages are counted in adds, and not in time. To cover an hour of a stream that peaks at
+500 messages a second, ask for a window of 1,800,000. On this page, an add is a call that counts:
+
+| Call | Counts toward the window |
+|-|-|
+| `add` | Always, even for a repeat |
+| `check_and_add` of a new item | Yes, exactly as `add` does |
+| `check_and_add` of an item whose `age` is 0 | No. It's a free repeat, and changes nothing |
+| `check_and_add` of an older repeat | Yes, since it's written again for a whole new window. Its age is then 0 |
+| `has` and `age` | Never |
 
 | The item was last added | `has` is true |
 |-|-|
@@ -69,7 +78,37 @@ These are from bench/main.stet, with 8-byte items on one core of a Xeon server.
 
 Those are means. Once in every `age_step()` adds, an add also wipes one slice of the memory.
 `Filter.new` searches for its ring, which takes about 5 ms for a window of 10,000, 40 ms for a
-million, and 100 ms for the largest.
+million, and 100 ms for the largest. `check_and_add` of a new item takes as long as `has` and `add`
+together, or somewhat longer, and a free repeat takes 30 to 80 ns.
+
+## Riding out a storm of retries
+If a broker redelivers one message thousands of times, `add` counts every one, and the storm pushes
+the other messages out. With `check_and_add`, it costs them no more than one delivery does. This
+consumer is from demo/storm.stet.
+
+```stet
+import local/recently_seen { Filter }
+
+fn consume(stream: [Text]) {
+  var seen = Filter.new(window: 1000, error_rate: 1e-6, max_bytes: 8000), skipped = 0
+  for id in stream {
+    // This adds the message before it's handled, so a retry after a failure is skipped too.
+    if seen.check_and_add(id) { skipped += 1 } else { Console.print("handling {id}") }
+  }
+
+  Console.print("skipped {skipped}")
+}
+```
+
+- **A message that's added before it's handled will look like a repeat if the handling fails and
+  it's retried.** It's then never handled. If that matters, ask with `has`, handle the message, and
+  only then call `check_and_add`.
+- **A repeat is only free while its age is 0,** which lasts until the current `age_step()` of adds
+  ends. So a message that keeps coming amid other traffic counts about once in each step.
+- **A storm of several messages in turn** costs under two adds for each, if there are at most
+  `age_step()` of them (26 here). With more, every repeat can count, as it does with `add`.
+- **If the error rate is over 0.7,** one message's storm may cost up to an `age_step()` more. Such a
+  filter mistakes so many new items for free repeats that it would otherwise overfill.
 
 ## Saving and resuming
 The package turns a filter into bytes and back, and you store them. This consumer, from
@@ -166,7 +205,8 @@ of the slice's number x × `words` / 2^64, rounded down.
   a chance of about 1 in 2^64.
 - Damage to the mark or the version shows as `:not_a_save` or `:unknown_version`.
 - **A consistent forgery isn't detected.** Anyone who can write your saves can make the checksums
-  right, and so make a filter miss items. They can't make a restore panic, or exceed `max_bytes`.
+  right, and so make a filter miss items, or take everything for a free repeat. They can't make a
+  restore panic, or exceed `max_bytes`.
 - Nor is a sound save that's out of date, or another consumer's. Use the bookmark to tell.
 
 ## Limits
@@ -178,6 +218,8 @@ of the slice's number x × `words` / 2^64, rounded down.
 - **The lowest error rate is just over `window` / 2^64,** since hashes have 64 bits. That's about
   6e-17 for a window of 1,000, 6e-14 for a million, and 6e-12 for 100 million. A lower one is
   `:out_of_reach`.
+- **A new item that's mistaken for one of age 0 is free too.** So with `check_and_add`, the rate can
+  be over `error_rate()` by a part in 10,000 at a target of 0.01 or under, and a part in 100 at any.
 - **The least memory makes a filter several times slower, and its fading sharper.** Given room, a
   window of a million at 1e-6 takes 6.6 MB, and an item fades over 470,000 adds. In the least, which
   is 5.3 MB, lookups take three to six times as long, and an item fades over 63,000.
@@ -186,16 +228,24 @@ of the slice's number x × `words` / 2^64, rounded down.
 These hold for every setting, seed and stream. The ones about several calls are in proved.stet.
 
 - **The window.** An item that was added within the window is seen, whatever else was added before
-  or since. Each add of it starts a whole new window. A new filter has seen nothing.
+  or since. Each `add` or `check_and_add` of it starts a whole new window, in any mix of the two. A
+  new filter has seen nothing.
+- **Checking and adding.** `check_and_add` answers as `has` would have, and leaves the item at age 0.
+  A free repeat changes nothing, and any other call leaves the filter just as `add` would.
+- **Storms.** Giving one item to `check_and_add` many times in a row leaves the same filter as giving
+  it once, if a slice has at least 3 bits for each add in a step. In any filter, the other items lose
+  at most one more `age_step()` of their window.
 - **What a filter holds.** An add sets one bit in each of the newest few slices, chosen from the
   XXH64 of the whole item. The ring has just the bits that the last `forgotten_after()` adds set in
   slices that haven't been wiped since, and `has` and `age` answer from exactly those. A restored
   ring starts with just the bits of its save, and each goes when its slice is wiped.
-- **Forgetting.** Once `forgotten_after()` more adds have followed an item, every answer is the same
-  as if any other item had been added in its place. That's fewer adds than the window and 81 of
-  `age_step()`.
-- **Ages.** An item that was added is never reported as older than it is. Its age is too low by less
-  than one `age_step()`, unless a later item has set its bit in the slice that the age is read from.
+- **Forgetting.** Once `forgotten_after()` more calls of `add` have followed an item, every answer is
+  the same as if any other item had been added in its place. That's fewer adds than the window and 81
+  of `age_step()`. With `check_and_add`, the item's bits are gone after as many adds, but it may have
+  changed which calls were free.
+- **Ages.** An item that was added is never reported as older than it is. In a stream of `add`
+  calls, its age is too low by less than one `age_step()`, unless a later item has set its bit in the
+  slice that the age is read from.
 - **Sizes.** A filter that's made has the window that was asked for, a ring of at most `max_bytes`,
   an `age_step()` of at most an eighth of the window (rounded up), and an `error_rate()` within the
   target.
@@ -207,11 +257,11 @@ These hold for every setting, seed and stream. The ones about several calls are 
   their windows, seeds, rings and bookmarks are.
 - **Restoring.** Whole or in any pieces, a save is accepted if its filter's `bytes()` is within the
   limit, and is otherwise refused as needing that much. The bookmark comes back, and the filter has
-  the original's figures, answers, ages and saves, then and after any more adds.
+  the original's figures, answers, ages and saves, then and after any more calls.
 - **Damage.** Whatever the bytes, a restore only returns a filter whose ring fits the limit, and whose
   save is exactly those bytes. A save that's cut short, extended or changed in one byte is refused.
-- `add`, `has` and `age` never allocate, and always finish. No call panics, though making, saving or
-  restoring a filter can run the machine out of memory.
+- `add`, `check_and_add`, `has` and `age` never allocate, and always finish. No call panics, though
+  making, saving or restoring a filter can run the machine out of memory.
 
 The proofs assume the claims of Stet's std and xxh. They say nothing about chance, or about how
 evenly hashes are spread over a slice. Damage is found by checks that run on every restore, and no
@@ -224,6 +274,12 @@ other rule is left to a check at run time.
     (test/error_rate.stet). At 1e-6 that expects only 10 or 20, so it would only show a rate that's
     out by about a factor of two. At 1e-12, it checks that two million new items give none.
   - Ids that share a long prefix or suffix meet the target, and every bit of a hash counts.
+  - What free repeats add to it is estimated for windows from 33 to 100,000. Mistakes are counted
+    with `check_and_add` at 0.99 and 0.9999, and at 0.01 while the whole window is replayed.
+- **That a filter with an error rate of 0.7 or under has those 3 bits,** so that a storm costs it
+  nothing extra. That's tried at every length of run, and on the rings for a range of settings.
+- **That a storm of several messages costs under two adds each,** and that new items given to
+  `check_and_add` keep the ring turning, even at 0.9999.
 - **That settings which can fit are accepted.** The proofs would allow any of them to be called out
   of reach, or to be told that they need far more memory than they do. The least size is compared
   with a search of every ring, on drawn windows up to 3,000, and at 20,000.

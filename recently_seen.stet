@@ -5,6 +5,8 @@
 //     if not seen.has(id) { handle(message) }
 //     seen.add(id)
 //
+// `check_and_add` does both at once, and doesn't let a storm of repeats push other items out.
+//
 // To carry on after a restart, store `seen.save()`, and give those bytes to `Filter.restore`.
 //
 // Careful: a new item is sometimes reported as seen. The hash isn't cryptographic, so someone who
