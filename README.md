@@ -46,7 +46,7 @@ The window and ages are counted in adds, and not in time. To cover an hour of a 
 |-|-|
 | `add` | Always, even for a repeat |
 | `check_and_add` of a new item | Yes, exactly as `add` does |
-| `check_and_add` of an item whose `age` is 0 | No. It's a free repeat, and changes nothing |
+| `check_and_add` of an item whose `age` is 0 | No. It's a free repeat, and changes nothing. But at an error rate over 0.7, it can count |
 | `check_and_add` of an older repeat | Yes, since it's written again for a whole new window. Its age is then 0 |
 | `has` and `age` | Never |
 
@@ -227,28 +227,32 @@ of the slice's number x × `words` / 2^64, rounded down.
 ## What's proved
 These hold for every setting, seed and stream. The ones about several calls are in proved.stet.
 
+Windows and ages are measured in the calls that count (see "What to expect"). A repeat whose age is
+0 is free, but in a *crowded* filter it can count. That's a filter whose slices (the bit arrays of
+its ring) have under 3 bits for each add in an `age_step()`. Tests, and not proofs, show that a
+filter is only crowded if its error rate is over 0.7.
+
 - **The window.** An item that was added within the window is seen, whatever else was added before
-  or since. Each `add` or `check_and_add` of it starts a whole new window, in any mix of the two. A
-  new filter has seen nothing.
+  or since. Each `add` or `check_and_add` of it starts a whole new window. A new filter has seen
+  nothing.
 - **Checking and adding.** `check_and_add` answers as `has` would have, and leaves the item at age 0.
   A free repeat changes nothing, and any other call leaves the filter just as `add` would.
-- **Storms.** Giving one item to `check_and_add` many times in a row leaves the same filter as giving
-  it once, if a slice has at least 3 bits for each add in a step. In any filter, the other items lose
-  at most one more `age_step()` of their window.
-- **What a filter holds.** An add sets one bit in each of the newest few slices, chosen from the
-  XXH64 of the whole item. The ring has just the bits that the last `forgotten_after()` adds set in
-  slices that haven't been wiped since, and `has` and `age` answer from exactly those. A restored
-  ring starts with just the bits of its save, and each goes when its slice is wiped.
-- **Forgetting.** Once `forgotten_after()` more calls of `add` have followed an item, every answer is
-  the same as if any other item had been added in its place. That's fewer adds than the window and 81
-  of `age_step()`. With `check_and_add`, the item's bits are gone after as many adds, but it may have
-  changed which calls were free.
-- **Ages.** An item that was added is never reported as older than it is. In a stream of `add`
-  calls, its age is too low by less than one `age_step()`, unless a later item has set its bit in the
-  slice that the age is read from.
-- **Sizes.** A filter that's made has the window that was asked for, a ring of at most `max_bytes`,
-  an `age_step()` of at most an eighth of the window (rounded up), and an `error_rate()` within the
-  target.
+- **One message's storm.** Giving it to `check_and_add` many times in a row leaves the same filter as
+  giving it once. In a crowded filter, it can cost the other items up to an `age_step()` more of
+  their window. Storms of several messages are only tested.
+- **What a filter holds.** An add sets one bit in each of the newest few slices, chosen from the hash
+  of the whole item. The bit stays until its slice is wiped, even across a restore. Nothing else sets
+  a bit, and `has` and `age` answer from just those bits.
+- **Forgetting.** An item's bits are gone after `forgotten_after()` more adds, which is less than the
+  window plus 81 times `age_step()`. If you only use `add`, every answer is then the same as if any
+  other item had been added in its place. Forgetting takes adds, so if no more calls count, nothing
+  is forgotten.
+- **Ages.** An item that was added is never reported as older than it is. If you only use `add`, its
+  age is too low by less than one `age_step()`, unless a later item happens to set a bit that makes
+  it look younger. How often that happens is only tested.
+- **Sizes.** A new filter has the window that was asked for, a ring of at most `max_bytes`, and an
+  `age_step()` of at most an eighth of the window (rounded up). The figure that `error_rate()` gives
+  is within the target. That real mistakes are as rare as that figure is only tested.
 - **Refusals.** `:window_not_positive` and `:error_rate_out_of_range` are given just when they apply,
   in that order. The size in `:needs_more_memory` is exactly the least limit that's accepted, and a
   filter takes at most a quarter more. What's `:out_of_reach` at one limit is so at all of them.
@@ -256,12 +260,13 @@ These hold for every setting, seed and stream. The ones about several calls are 
   than `bytes()` and the bookmark, and pieces of any sizes join to it. Two saves are equal just when
   their windows, seeds, rings and bookmarks are.
 - **Restoring.** Whole or in any pieces, a save is accepted if its filter's `bytes()` is within the
-  limit, and is otherwise refused as needing that much. The bookmark comes back, and the filter has
-  the original's figures, answers, ages and saves, then and after any more calls.
-- **Damage.** Whatever the bytes, a restore only returns a filter whose ring fits the limit, and whose
-  save is exactly those bytes. A save that's cut short, extended or changed in one byte is refused.
-- `add`, `check_and_add`, `has` and `age` never allocate, and always finish. No call panics, though
-  making, saving or restoring a filter can run the machine out of memory.
+  limit. Otherwise `restore` or `finish` refuses it as needing that much. The bookmark comes back,
+  and the filter has the original's figures, answers, ages and saves, then and after any more calls.
+- **Damage.** A save that's cut short, extended or changed in one byte is refused. Whatever the
+  bytes, a restore only returns a filter whose ring fits the limit, and whose save is exactly those
+  bytes.
+- **Running.** `add`, `check_and_add`, `has` and `age` never allocate, and always finish. No call
+  panics, though making, saving or restoring a filter can run the machine out of memory.
 
 The proofs assume the claims of Stet's std and xxh. They say nothing about chance, or about how
 evenly hashes are spread over a slice. Damage is found by checks that run on every restore, and no
@@ -276,10 +281,12 @@ other rule is left to a check at run time.
   - Ids that share a long prefix or suffix meet the target, and every bit of a hash counts.
   - What free repeats add to it is estimated for windows from 33 to 100,000. Mistakes are counted
     with `check_and_add` at 0.99 and 0.9999, and at 0.01 while the whole window is replayed.
-- **That a filter with an error rate of 0.7 or under has those 3 bits,** so that a storm costs it
-  nothing extra. That's tried at every length of run, and on the rings for a range of settings.
-- **That a storm of several messages costs under two adds each,** and that new items given to
-  `check_and_add` keep the ring turning, even at 0.9999.
+  - No test covers a consumer that only adds the items that weren't seen. REVIEWS.md has a bug there.
+- **That a filter with an error rate of 0.7 or under isn't crowded.** That's tried at every length of
+  run, and on the rings for a range of settings.
+- **That a storm of up to `age_step()` messages costs under two adds each.** That's only tried at
+  1e-6. In a crowded filter it fails, as REVIEWS.md shows.
+- **That new items given to `check_and_add` push old ones out,** even at 0.9999.
 - **That settings which can fit are accepted.** The proofs would allow any of them to be called out
   of reach, or to be told that they need far more memory than they do. The least size is compared
   with a search of every ring, on drawn windows up to 3,000, and at 20,000.
@@ -293,6 +300,7 @@ other rule is left to a check at run time.
 - **Which refusal damage gets,** and that it's never `:needs_more_memory` for a save that fitted.
   That's tried on every prefix and every changed bit of one save, on saves that were partly written
   over, and on forged figures.
+- **That a `Restorer`'s `add` gives the same refusal as `finish` would,** such as the memory needed.
 - **That a refusal for memory comes before any is taken, and that pieces take little.** A 66 MB
   filter is saved to a file, and restored in another process that then adds to it
   (test/large_save.stet, with /proc). Each may peak 1 MB, a piece and a 2 MiB page above a process
