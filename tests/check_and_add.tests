@@ -1,5 +1,5 @@
 import recently_seen { Filter }
-import ./samples { add_items, filter_with, limit }
+import ./samples { add_items, count_seen, filter_with, limit }
 
 fn give_new_items(edit filter: Filter, from: Int, to: Int) {
   for n in from..to { expect not filter.check_and_add("m{n}") }
@@ -13,10 +13,6 @@ fn filter_given(items: Int) -> Filter {
 
 fn ages(filter: Filter, from: Int, to: Int) -> List<Int?> {
   List.filled_by(to - from, n => filter.age("m{from + n}"))
-}
-
-fn count_seen(filter: Filter, from: Int, to: Int) -> Int {
-  ages(filter, from, to).count(age => age is not none)
 }
 
 test "it says whether the item was already seen, and adds it" {

@@ -1,4 +1,4 @@
-// The filters and saves that the tests of saving and restoring share.
+// The filters and saves that the tests in this folder share.
 
 import recently_seen { Filter, Restorer }
 
@@ -17,6 +17,19 @@ pub fn filter_with(items: Int) -> Filter {
   var filter = Filter.new(1000, 1e-6, limit, seed: 7)
   add_items(edit filter, 0, items)
   filter
+}
+
+pub fn count_seen(filter: Filter, from: Int, to: Int) -> Int {
+  var seen = 0
+  for n in from..to { seen += Int(filter.has("m{n}")) }
+  seen
+}
+
+// Adds the item only if it wasn't seen, and returns whether it was skipped.
+pub fn handle(edit filter: Filter, item: [u8]) -> Bool {
+  was_seen = filter.has(item)
+  if not was_seen { filter.add(item) }
+  was_seen
 }
 
 pub fn restore_in_pieces(saved: [u8], size: Int, max_bytes: Int) -> (Filter, List<u8>) {
