@@ -1,5 +1,6 @@
 // Checks README.md's advice on choosing a window.
 
+import random
 import recently_seen { Filter }
 import ./samples { count_seen, filter_with, handle, limit }
 
@@ -19,4 +20,39 @@ test "a consumer that only adds what it handles skips a replay of its whole wind
   for n in 0..3000 { expect not handle(edit filter, "m{n}") }
   for id in replay() { expect handle(edit filter, id) }
   expect count_seen(filter, 2000, 3000) == 1000
+}
+
+type Count = Int where 1 <= it <= 300
+type Past = Int where 0 <= it <= 700
+type Consumer = adds_all | checks_and_adds | adds_what_it_handles
+
+// Returns whether the consumer skips the message.
+fn deliver(edit filter: Filter, consumer: Consumer, id: Str) -> Bool {
+  match consumer {
+    :adds_all => {
+      was_seen = filter.has(id)
+      filter.add(id)
+      was_seen
+    }
+    :checks_and_adds => filter.check_and_add(id)
+    :adds_what_it_handles => handle(edit filter, id)
+  }
+}
+
+test "with the advised window, replays in any order are skipped" (
+  count: Count,
+  past: Past,
+  consumer: Consumer,
+  seed: u64,
+) {
+  window = if consumer is :adds_what_it_handles { count } else { 2 * count }
+  var filter = Filter.new(window, 1e-12, limit, seed), rng = random.new(seed)
+  for n in 0..past + count { expect not deliver(edit filter, consumer, "m{n}") }
+
+  // Reversing an order leaves the longest wait between a message's deliveries.
+  var order = List.filled_by(count, n => past + n)
+  for round in 0..4 {
+    if round % 2 == 0 { order.reverse() } else { rng.shuffle(edit order) }
+    for n in order { expect deliver(edit filter, consumer, "m{n}") }
+  }
 }
