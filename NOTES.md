@@ -1,11 +1,6 @@
 # Notes
 
 ## Open questions about the spec
-- **May a repeat use up the window, if it's too old to be free?** It does. The ticket says that no
-  repeat given to `check_and_add` should, but one whose age isn't 0 has to be written again (rules 2
-  and 7), and writes that didn't count would overfill the ring (rule 5). So it counts as one add, and
-  is then free until the next step. A storm that cycles through more messages than `age_step()` can
-  still push the others out.
 - **May rule 15 give way when the error rate is over 0.7?** It does, by at most one `age_step()`. A
   new item that's mistaken for one of age 0 looks just like a free repeat, so it doesn't count, and
   the ring runs fuller. At 0.99 that would break rule 5, and at 0.9999 the ring would stop turning
@@ -41,14 +36,16 @@
 
 ## Other rules
 - The window and ages are measured in the adds that count. Every `add` counts. `check_and_add` is
-  free, and changes nothing, if the item's age is 0. Otherwise it's exactly an `add`.
+  free, and changes nothing, if the item's age is 0. Otherwise it's exactly an `add`, so an older
+  repeat uses up the window: renewing it (rule 2) and the error target (rule 5) come first.
 - `max_bytes` and `bytes()` count the ring. They leave out the Filter's own few numbers, and the
   allocator's rounding.
 - All of the memory is taken, and written to, by the time that a filter is made or restored. If
   `max_bytes` allows more than the machine has, the program can run out of memory there, and gets no
   refusal.
 - Given room, a filter takes up to a quarter more than the least memory, since that makes lookups
-  faster. With a tighter limit it's smaller and slower, and keeps the same promises.
+  faster. With a tighter limit it's smaller and slower, and keeps the rules above. But its step is
+  smaller, and so is the storm of several messages that it rides out.
 - The least memory is that of the smallest ring whose step is at most an eighth of the window
   (rounded up), with at most 4,096 steps in a window and 80 slices in a run. So a tiny window can
   need more than a larger one: at 0.5, a window of 8 needs 72 bytes, and one of 9 needs 48.

@@ -38,9 +38,32 @@ That handles the first two and skips the third. demo/main.stet also shows ages a
 A `Refusal` is `:needs_more_memory(bytes)`, with the least `max_bytes` that would be accepted,
 `:out_of_reach` if none would, `:window_not_positive`, or `:error_rate_out_of_range`.
 
+## Choosing a window
+The window and ages are counted in adds, and not in time. **The window has to cover repeats too.** A
+repeat that's added again makes the other messages older, so a replay of the last N messages, in any
+order, takes a window of 2N. An hour of a stream that peaks at 500 messages a second is 1,800,000
+messages, so to skip a replay of that hour, ask for 3,600,000. Add any new messages that can come
+during the replay.
+
+With too small a window, each message that's replayed pushes out another before its turn comes. With
+a window of 1,000, a replay of the last 1,000 as four partitions, one after another, has 456 of them
+handled twice. And repeats that keep coming can use up any window (see "Riding out a storm").
+
+The other choice is to add only the messages that weren't seen:
+
+```stet
+if not seen.has(id) {
+  Console.print("handling {id}")
+  seen.add(id)
+}
+```
+
+Replays and storms then use up nothing, so a window of N covers the last N messages that were
+handled. **The price is that no message is renewed.** Once a window of other messages has been
+handled, it fades out and is handled again, even if it has kept coming back all the while.
+
 ## What to expect
-The window and ages are counted in adds, and not in time. To cover an hour of a stream that peaks at
-500 messages a second, ask for a window of 1,800,000. On this page, an add is a call that counts:
+On this page, an add is a call that counts:
 
 | Call | Counts toward the window |
 |-|-|
@@ -106,7 +129,10 @@ fn consume(stream: [Text]) {
 - **A repeat is only free while its age is 0,** which lasts until the current `age_step()` of adds
   ends. So a message that keeps coming amid other traffic counts about once in each step.
 - **A storm of several messages in turn** costs under two adds for each, if there are at most
-  `age_step()` of them (26 here). With more, every repeat can count, as it does with `add`.
+  `age_step()` of them (26 here). With more, every repeat can count, as it does with `add`. So 30
+  messages that keep coming back push all the others out, unless you add only those that weren't seen.
+- **Tight memory shrinks the storm that a filter rides out,** since it makes `age_step()` smaller.
+  With `max_bytes` of 6,000 that's 14 messages, and in the least memory, 5,400 bytes, it's 5.
 - **If the error rate is over 0.7,** one message's storm may cost up to an `age_step()` more. Such a
   filter mistakes so many new items for free repeats that it would otherwise overfill.
 
@@ -286,6 +312,8 @@ other rule is left to a check at run time.
   run, and on the rings for a range of settings.
 - **That a storm of up to `age_step()` messages costs under two adds each.** That's only tried at
   1e-6. In a crowded filter it fails, as REVIEWS.md shows.
+- **That replays are skipped with the window that "Choosing a window" advises.** That's tried on
+  drawn sizes and orders, by each way of adding.
 - **That new items given to `check_and_add` push old ones out,** even at 0.9999.
 - **That settings which can fit are accepted.** The proofs would allow any of them to be called out
   of reach, or to be told that they need far more memory than they do. The least size is compared

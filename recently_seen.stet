@@ -54,6 +54,9 @@ pub type Filter {
 // Makes an empty filter that remembers the last `window` adds, mistakes a new item for an old one
 // with a chance of at most `error_rate`, and allocates at most `max_bytes`. Filters with different
 // seeds make their mistakes on different items.
+//
+// Careful: repeats that are added use up the window too, so a replay of the last N items, in any
+// order, takes a window of 2N.
 pub fn Filter.new(window: Int, error_rate: F64, max_bytes: Int, seed: u64 = 0) -> Filter
     fails Refusal {
   claim if succeeds {
