@@ -105,6 +105,26 @@ test "a storm of up to a step of older messages in turn costs less than two adds
   expect filter.age("m0") is some(age) and plain.age("m0") is some(most) and age <= most
 }
 
+test "at the loosest targets, a storm of two messages leaves the others seen" {
+  var filter = Filter.new(1000, each(0.9, 0.95, 0.99), limit, seed: 7)
+  for n in 0..500 { _ = filter.check_and_add("m{n}") }
+  for _ in 0..1000 {
+    for item in ["a", "b"] { _ = filter.check_and_add(item) }
+  }
+
+  expect count_seen(filter, 0, 500) == 500
+}
+
+test "at a loose target, one message's storm is the same as giving it once" {
+  var once = Filter.new(1000, 0.9, limit, seed: 7)
+  add_items(edit once, 0, 1126)
+  _ = once.check_and_add("poison")
+
+  var stormed = copy once
+  for _ in 0..1500 { expect stormed.check_and_add("poison") }
+  expect stormed.save() == once.save()
+}
+
 // If these renewals were free, every slice that they're written to would take the whole window.
 test "replaying the whole window keeps all of it, and doesn't raise the error rate" {
   var filter = Filter.new(1000, 0.01, limit), mistakes = 0
