@@ -117,6 +117,30 @@ pub fn storm(start: Filter, item: [u8], repeats: Size) -> (Filter, Filter) {
   (once, stormed)
 }
 
+// Makes a filter with any settings, gives it any mix of calls, and then a storm.
+pub fn storm_in_new_filter(
+  window: Int,
+  error_rate: F64,
+  max_bytes: Int,
+  seed: u64,
+  earlier: [(Call, List<u8>)],
+  item: [u8],
+  repeats: Size,
+) -> (Filter, Filter) {
+  // At every target, the storm leaves the filter just as its first call did.
+  claim if succeeds { identical(result.1, result.0) }
+
+  var filter = Filter.new(window, error_rate, max_bytes, seed)
+  spec made = filter
+  for (call, other) in earlier {
+    invariant filter.has_same_shape(made)
+
+    make_call(edit filter, call, other)
+  }
+
+  storm(filter, item, repeats)
+}
+
 // Runs a filter through two streams that have different pasts of the same length, and then the same
 // items. It can start in any state.
 pub fn diverge_then_continue(

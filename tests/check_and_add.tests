@@ -1,5 +1,6 @@
+import random
 import recently_seen { Filter }
-import ./samples { add_items, count_seen, filter_with, limit }
+import ./samples { Memory, add_items, count_seen, filter_with, limit, new_filter }
 
 fn give_new_items(edit filter: Filter, from: Int, to: Int) {
   for n in from..to { expect not filter.check_and_add("m{n}") }
@@ -103,6 +104,30 @@ test "a storm of up to a step of older messages in turn costs less than two adds
 
   for _ in 0..2 * storm - 1 { plain.add("other") }
   expect filter.age("m0") is some(age) and plain.age("m0") is some(most) and age <= most
+}
+
+type LargerWindow = Int where 1 <= it <= 1500
+
+test "at every target, a storm of up to a step of messages costs less than two adds each" (
+  window: LargerWindow,
+  memory: Memory,
+  seed: u64,
+) {
+  target = each(1e-9, 0.01, 0.5, 0.8, 0.9, 0.99, 1.0 - F64.epsilon())
+  var filter = new_filter(window, target, memory, seed), rng = random.new(seed)
+  past = rng.below(2 * filter.forgotten_after())
+  add_items(edit filter, 0, past)
+
+  // Some of the storm's messages are repeats from the start, and some are new.
+  size = rng.between(1, filter.age_step())
+  first = rng.between(past - window, past)
+  var counted = 0, saved = filter.save()
+  for turn in 0..4 * filter.age_step() {
+    _ = filter.check_and_add("m{first + turn % size}")
+    counted += Int(replace(edit saved, filter.save()) != saved)
+  }
+
+  expect counted < 2 * size
 }
 
 test "at the loosest targets, a storm of two messages leaves the others seen" {

@@ -19,6 +19,15 @@ pub fn filter_with(items: Int) -> Filter {
   filter
 }
 
+pub type Memory = least | plenty
+
+pub fn new_filter(window: Int, target: F64, memory: Memory, seed: u64) -> Filter {
+  max_bytes = if memory is :least { 0 } else { Int.max_value() }
+  Filter.new(window, target, max_bytes, seed) catch :needs_more_memory(least) {
+    Filter.new(window, target, least, seed)
+  }
+}
+
 pub fn count_seen(filter: Filter, from: Int, to: Int) -> Int {
   var seen = 0
   for n in from..to { seen += Int(filter.has("m{n}")) }
