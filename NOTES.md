@@ -1,11 +1,6 @@
 # Notes
 
 ## Open questions about the spec
-- **May rule 15 give way when the error rate is over 0.7?** It does, by at most one `age_step()`. A
-  new item that's mistaken for one of age 0 looks just like a free repeat, so it doesn't count, and
-  the ring runs fuller. At 0.99 that would break rule 5, and at 0.9999 the ring would stop turning
-  and break rule 6. So if a slice has under 3 bits for each add in a step, repeats are only free just
-  after the step's first add.
 - **Is what's left of that effect close enough for rule 5?** We take it to be, since only counting
   every repeat would remove it. With `check_and_add`, the rate can be over `error_rate()` by a part
   in 10,000 at a target of 0.01 or under, and by a part in 100 at any.
@@ -31,13 +26,16 @@
 12. Saving or restoring in pieces takes at most 1 MB besides the filter and the piece in hand.
 13. A save that I make now can be restored by every later release.
 14. `check_and_add` tells me just what `has` would have told me.
-15. However many times in a row I give one message to `check_and_add`, the other messages lose no
-    more of their window than if I had given it once. The second question above has the exception.
+15. At every target, however many times in a row I give one message to `check_and_add`, a new
+    filter's other messages lose no more of their window than if I had given it once.
 
 ## Other rules
 - The window and ages are measured in the adds that count. Every `add` counts. `check_and_add` is
   free, and changes nothing, if the item's age is 0. Otherwise it's exactly an `add`, so an older
   repeat uses up the window: renewing it (rule 2) and the error target (rule 5) come first.
+- A new filter is never crowded: its slices have at least 3 bits for each add in a step. An earlier
+  release's save can be, at a target over 0.7, and keeps its answers. There a repeat of age 0 is only
+  free just after a step's first add, since the ring would otherwise overfill (rules 5 and 6).
 - `max_bytes` and `bytes()` count the ring. They leave out the Filter's own few numbers, and the
   allocator's rounding.
 - All of the memory is taken, and written to, by the time that a filter is made or restored. If

@@ -69,7 +69,7 @@ On this page, an add is a call that counts:
 |-|-|
 | `add` | Always, even for a repeat |
 | `check_and_add` of a new item | Yes, exactly as `add` does |
-| `check_and_add` of an item whose `age` is 0 | No. It's a free repeat, and changes nothing. But at an error rate over 0.7, it can count |
+| `check_and_add` of an item whose `age` is 0 | No. It's a free repeat, and changes nothing |
 | `check_and_add` of an older repeat | Yes, since it's written again for a whole new window. Its age is then 0 |
 | `has` and `age` | Never |
 
@@ -133,8 +133,7 @@ fn consume(stream: [Text]) {
   messages that keep coming back push all the others out, unless you add only those that weren't seen.
 - **Tight memory shrinks the storm that a filter rides out,** since it makes `age_step()` smaller.
   With `max_bytes` of 6,000 that's 14 messages, and in the least memory, 5,400 bytes, it's 5.
-- **If the error rate is over 0.7,** one message's storm may cost up to an `age_step()` more. Such a
-  filter mistakes so many new items for free repeats that it would otherwise overfill.
+- **All of this holds at every error rate,** unless the filter came from an earlier release's save.
 
 ## Saving and resuming
 The package turns a filter into bytes and back, and you store them. This consumer, from
@@ -199,6 +198,13 @@ these. Each prints as a readable message.
 | `:damaged` | It's cut short, followed by extra bytes or altered, or its figures contradict each other |
 | `:needs_more_memory(bytes)` | The limit is under the saved filter's `bytes()`. The header shows this, before the memory is taken or the rest is checked |
 
+### Saves from earlier releases
+They restore, and give the answers that they always did. So they keep the ring that they were made
+with, however often they're saved again.
+
+- **At a target over 0.7, repeats of age 0 can count.** One message's storm may cost up to an
+  `age_step()` more, and a storm of two can push all the others out.
+
 ### The format
 A save is 104 bytes larger than `bytes()` plus the bookmark. Each number is unsigned, 64 bits and
 little-endian.
@@ -255,8 +261,8 @@ These hold for every setting, seed and stream. The ones about several calls are 
 
 Windows and ages are measured in the calls that count (see "What to expect"). A repeat whose age is
 0 is free, but in a *crowded* filter it can count. That's a filter whose slices (the bit arrays of
-its ring) have under 3 bits for each add in an `age_step()`. Tests, and not proofs, show that a
-filter is only crowded if its error rate is over 0.7.
+its ring) have under 3 bits for each add in an `age_step()`. A new filter is never crowded, so
+only one from an earlier release's save can be.
 
 - **The window.** An item that was added within the window is seen, whatever else was added before
   or since. Each `add` or `check_and_add` of it starts a whole new window. A new filter has seen
@@ -264,8 +270,8 @@ filter is only crowded if its error rate is over 0.7.
 - **Checking and adding.** `check_and_add` answers as `has` would have, and leaves the item at age 0.
   A free repeat changes nothing, and any other call leaves the filter just as `add` would.
 - **One message's storm.** Giving it to `check_and_add` many times in a row leaves the same filter as
-  giving it once. In a crowded filter, it can cost the other items up to an `age_step()` more of
-  their window. Storms of several messages are only tested.
+  giving it once, at every error rate. In a crowded filter, it can cost the other items up to an
+  `age_step()` more of their window. Storms of several messages are only tested.
 - **What a filter holds.** An add sets one bit in each of the newest few slices, chosen from the hash
   of the whole item. The bit stays until its slice is wiped, even across a restore. Nothing else sets
   a bit, and `has` and `age` answer from just those bits.
@@ -309,9 +315,9 @@ other rule is left to a check at run time.
     with `check_and_add` at 0.99 and 0.9999, and at 0.01 while the whole window is replayed.
   - No test covers a consumer that only adds the items that weren't seen. REVIEWS.md has a bug there.
 - **That a filter with an error rate of 0.7 or under isn't crowded.** That's tried at every length of
-  run, and on the rings for a range of settings.
-- **That a storm of up to `age_step()` messages costs under two adds each.** That's only tried at
-  1e-6. In a crowded filter it fails, as REVIEWS.md shows.
+  run.
+- **That a storm of up to `age_step()` messages costs under two adds each.** That's tried on drawn
+  windows and storms, at targets from 1e-9 to just under 1.
 - **That replays are skipped with the window that "Choosing a window" advises.** That's tried on
   drawn sizes and orders, by each way of adding.
 - **That new items given to `check_and_add` push old ones out,** even at 0.9999.

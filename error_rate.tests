@@ -126,12 +126,10 @@ fn generation_with_free_matches(shape: Shape) -> F64 {
 }
 
 // The small windows were the worst in a search of those up to 700.
-test "mistaken matches that don't count add little to the rate, unless the ring is crowded" {
+test "mistaken matches that don't count add little to the rate" {
   window = each(33, 105, 417, 505, 1000, 100_000)
   target = each(1e-6, 1e-3, 0.01, 0.1, 0.38, 0.7, 0.75, 0.87, 0.99)
   for shape in [tightest_shape(window, target), sizing.choose_shape(window, target, 1 << 40)] {
-    if target > 0.7 and is_crowded(shape) { continue }
-
     exact = exact_chance_with(shape, generation_with_free_matches(shape))
     expect not is_crowded(shape)
     expect exact <= at_fullest(shape) * if target <= 0.01 { 1.0001 } else { 1.01 }

@@ -63,7 +63,9 @@ pub fn Filter.new(window: Int, error_rate: F64, max_bytes: Int, seed: u64 = 0) -
     result.window == window and result.bytes() <= max_bytes and result.error_rate() <= error_rate
   }
 
-  claim if succeeds { result.age_step() <= window.ceil_div(8) }
+  claim if succeeds {
+    result.age_step() <= window.ceil_div(8) and not result.is_crowded()
+  }
 
   // It's the window rounded up to a step, and then a step for each of at most 80 slices in a run.
   claim if succeeds {
@@ -123,8 +125,8 @@ pub fn Filter.add(edit self, item: [u8]) {
 
 // Returns what `has` would, and remembers the item for a whole window from now. A repeat whose age
 // is 0 is free: it doesn't count as an add, so a storm of them makes nothing else older. Any other
-// item counts, just as it does for `add`. If the error rate is over 0.7, up to an `age_step` of a
-// storm's repeats may count too.
+// item counts, just as it does for `add`. If the filter came from a save of version 1, made at an
+// error rate over 0.7, some repeats of age 0 may count too.
 //
 // Careful: if you handle the item after this call, and that fails, its retry looks like a repeat.
 pub fn Filter.check_and_add(edit self, item: [u8]) -> Bool {
@@ -144,6 +146,7 @@ pub fn Filter.check_and_add(edit self, item: [u8]) -> Bool {
 
 // A new item that's mistaken for one of age 0 is free too. In a crowded ring, so many would be that
 // it would overfill, or never turn again. So there a storm counts until it starts a new slice.
+// Only an earlier release's save has such a ring.
 fn Filter.allows_free_repeats(self) -> Bool {
   not rates.is_crowded(@ring.shape) or @ring.adds_since_turn == 1
 }

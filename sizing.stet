@@ -130,7 +130,10 @@ fn shrink(largest: Shape, target: F64) -> Shape {
   best
 }
 
-fn meets(shape: Shape, target: F64) -> Bool { error_rate.at_fullest(shape) <= target }
+// A crowded ring can't ride out a storm, so it won't do at any target.
+fn meets(shape: Shape, target: F64) -> Bool {
+  not error_rate.is_crowded(shape) and error_rate.at_fullest(shape) <= target
+}
 
 spec fn suits(shape: Shape, window: Int, target: F64) -> Bool {
   window <= shape.spare * shape.generation < window + shape.generation

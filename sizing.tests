@@ -37,6 +37,7 @@ fn ring_that_fits(window: Int, target: F64, limit: Int) -> Shape? {
     for run in 1..=ring.max_run {
       slice_words = Words.of(limit / 8 / (run + spare)) else break
       shape = Shape { run, spare, generation, slice_words }
+      if 64 * slice_words < 3 * generation { continue }
       if error_rate.at_fullest(shape) <= target { return shape }
     }
   }

@@ -1,6 +1,6 @@
 import random
 import recently_seen { Filter }
-import ./samples { Memory, add_items, count_seen, filter_with, limit, new_filter }
+import ./samples { Memory, add_items, count_seen, earlier_filter, filter_with, limit, new_filter }
 
 fn give_new_items(edit filter: Filter, from: Int, to: Int) {
   for n in from..to { expect not filter.check_and_add("m{n}") }
@@ -200,11 +200,14 @@ test "it keeps its promises when it's mixed with adds and restarts" (
   }
 }
 
-// At these targets, many new items are mistaken for repeats of age 0. If those were all free, the
-// rate at 0.99 would be 0.996, and at 0.9999 the ring would stop turning.
+// In the crowded rings that earlier releases chose for these targets, many new items are mistaken
+// for repeats of age 0. If those were all free, the rate at 0.99 would be 0.996, and at 0.9999 the
+// ring would stop turning.
 test "at the loosest targets, new items still meet the error rate and push old ones out" {
   set_time_limit(120s)
-  var filter = Filter.new(10_000, each(0.99, 0.9999), limit), mistakes = 0
+  (target, run, slice_words) = each((0.99, u64(7), u64(31)), (0.9999, u64(8), u64(18)))
+  var filter = each(Filter.new(10_000, target, limit), earlier_filter(10_000, run, slice_words))
+  var mistakes = 0
   for n in 0..100_000 {
     was_seen = filter.check_and_add("m{n}")
     if n >= 50_000 { mistakes += Int(was_seen) }
@@ -219,8 +222,8 @@ test "at the loosest targets, new items still meet the error rate and push old o
   expect filter.save().le64(64) != newest
 }
 
-test "at the loosest targets, a storm costs at most a step more than one add" {
-  var filter = Filter.new(1000, 0.99, limit)
+test "in a crowded filter, a storm costs at most a step more than one add" {
+  var filter = earlier_filter(1000, run: 6, slice_words: 4)
   add_items(edit filter, 0, 1000 + each(0..125))
 
   var plain = copy filter, saves = List<List<u8>>()

@@ -64,6 +64,17 @@ test "a save of version 1 can still be restored" {
   expect not filter.has("m0")
 }
 
+test "a crowded filter's save gives the answers that it did in the release that made it" {
+  var filter = Filter.restore(samples.version_1_crowded, 520).0, seen = 0, ages = 0
+  if each(false, true) { filter = restarted(filter) }
+  for n in 0..3000 {
+    seen += Int(filter.check_and_add("m{1000 + n / 3}"))
+    ages += filter.age("m{n / 2}") else 0
+  }
+
+  expect seen == 2276 and ages == 475_629
+}
+
 type Window = Int where 1 <= it <= 40
 type Item = u8 where it < 30
 type PieceSize = Int where 1 <= it <= 120

@@ -1,5 +1,6 @@
 // The filters and saves that the tests in this folder share.
 
+import crc
 import recently_seen { Filter, Restorer }
 
 pub const limit = 1_000_000
@@ -8,6 +9,22 @@ pub const limit = 1_000_000
 // seed 7, the items m0 to m199, and the bookmark "offset=200". Every release has to read it, so
 // never write it again.
 pub const version_1: [u8] = embed "version_1.save"
+
+// An earlier release wrote this, with a window of 1,000 at 0.9, the seed 7 and the items m0 to
+// m1125.
+pub const version_1_crowded: [u8] = embed "version_1_crowded.save"
+
+// Restores an empty filter with a ring of 8 spare slices, as earlier releases chose at loose
+// targets.
+pub fn earlier_filter(window: u64, run: u64, slice_words: u64) -> Filter {
+  var saved = copy "RSFILTER".bytes
+  for field in [1, window, 0, run, 8, window / 8, slice_words, 0, 0, 0] { saved.put_le64(field) }
+  header_checksum = crc.crc64(0, saved)
+  saved.put_le64(header_checksum)
+  saved.grow_by(8 * (Int(run) + 8) * Int(slice_words), 0)
+  saved.put_le64(crc.crc64(header_checksum, saved[96..]))
+  Filter.restore(saved, limit).0
+}
 
 pub fn add_items(edit filter: Filter, from: Int, to: Int) {
   for n in from..to { filter.add("m{n}") }
