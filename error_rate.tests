@@ -1,4 +1,5 @@
 import ./sizing
+import ./tests/chances
 
 // Adds up the chance of every pattern of agreeing slices that has a run in it.
 fn exact_chance(shape: Shape) -> F64 {
@@ -26,19 +27,11 @@ fn exact_chance_by_streaks(shape: Shape) -> F64 { exact_chance_with(shape, F64(s
 
 fn exact_chance_with(shape: Shape, hashes_per_turn: F64) -> F64 {
   log_stays_clear = (-1.0 / F64(64 * shape.slice_words)).log1p()
+  fills = List.filled_by(shape.run + shape.spare, depth => {
+    -(log_stays_clear * F64(min(depth + 1, shape.run)) * hashes_per_turn).expm1()
+  })
 
-  // streaks[n] is the chance that there's been no run yet, and that just the last n slices agree.
-  var streaks = List.filled(shape.run, 0.0), total = 0.0
-  streaks[0] = 1.0
-  for depth in 0..shape.run + shape.spare {
-    fill = -(log_stays_clear * F64(min(depth + 1, shape.run)) * hashes_per_turn).expm1()
-    no_run_yet = 1.0 - total
-    total += streaks[shape.run - 1] * fill
-    for n in reverse 1..shape.run { streaks[n] = streaks[n - 1] * fill }
-    streaks[0] = no_run_yet * (1.0 - fill)
-  }
-
-  total
+  chances.of_a_run(shape.run, fills)
 }
 
 test "the bound is never under the exact chance, and is close to it where that's small" {

@@ -72,6 +72,12 @@ pub fn Filter.new(window: Int, error_rate: F64, max_bytes: Int, seed: u64 = 0) -
     window < result.forgotten_after() < window + 81 * result.age_step()
   }
 
+  // A slice has more bits than it ever takes adds. If slices could fill, every item would be seen,
+  // and a consumer that only adds what wasn't would never turn the ring again.
+  claim if succeeds {
+    result.ring.shape.run * result.age_step() < 64 * result.ring.shape.slice_words
+  }
+
   claim (fails :window_not_positive) == (window < 1)
   claim (fails :error_rate_out_of_range) == (window >= 1 and not (0.0 < error_rate < 1.0))
   claim if succeeds {

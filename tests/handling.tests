@@ -1,16 +1,78 @@
-// A consumer that only adds the messages that weren't seen.
+// The error rate and forgetting, for consumers that leave some of their messages out.
 
 import recently_seen { Filter }
-import ./samples { handle, limit }
+import ./chances
+import ./samples { Consumer, Memory, deliver, limit, new_filter }
 
-test "at the loosest targets, it meets the target and goes on taking new messages" {
+test "at the loosest targets, adding only what wasn't seen meets the target, and never stops" {
   set_time_limit(120s)
   target = each(0.9, 0.99)
+  consumer = each(Consumer.add_unseen, :give_unseen)
   var filter = Filter.new(1000, target, limit, seed: 7), skipped = 0, last_taken = 0
   for n in 0..3_000_000 {
-    if handle(edit filter, "m{n}") { skipped += 1 } else { last_taken = n }
+    if deliver(edit filter, consumer, "m{n}") { skipped += 1 } else { last_taken = n }
   }
 
   expect F64(skipped) <= target * 3_000_000.0
   expect last_taken >= 2_999_000
+}
+
+// Works out the chance that a new item is seen from the bits that are set, which is far more exact
+// than counting mistakes. The places in the save are those that README.md gives.
+fn chance_of_mistake(filter: Filter) -> F64 {
+  saved = filter.save()
+  (run, spare) = (Int(saved.load_le64(32)), Int(saved.load_le64(40)))
+  (words, newest) = (Int(saved.load_le64(56)), Int(saved.load_le64(64)))
+  fills = List.filled_by(run + spare, depth => {
+    start = 96 + 8 * words * ((newest + depth) % (run + spare))
+    F64(saved[start..start + 8 * words].sum(byte => Int(byte.count_ones()))) / F64(64 * words)
+  })
+
+  chances.of_a_run(run, fills)
+}
+
+// Delivers new items until a step of them have counted. It fails if they hardly ever do.
+fn deliver_step(edit filter: Filter, consumer: Consumer, edit next: u64) {
+  var counted = 0
+  for _ in 0..1000 * filter.age_step() {
+    next += 1
+    item = next.le_bytes()
+    counted += Int(match consumer {
+      :add_all => true
+      :give_all => filter.age(item) != 0
+      :add_unseen | :give_unseen => not filter.has(item)
+    })
+
+    _ = deliver(edit filter, consumer, item)
+    if counted == filter.age_step() { break }
+  }
+
+  expect counted == filter.age_step()
+}
+
+type Window = Int where 1 <= it <= 1500
+
+test "whatever is left out, a new filter meets its reported rate and keeps turning" (
+  window: Window,
+  consumer: Consumer,
+  memory: Memory,
+  seed: u64,
+) {
+  set_time_limit(120s)
+  target = each(0.01, 0.1, 0.3, 0.5, 0.7, 0.9, 1.0 - F64.epsilon())
+  var filter = new_filter(window, target, memory, seed), next = u64(0)
+  expect filter.error_rate() <= target
+
+  // Slices fill unevenly, so this takes the fullest moment of many laps, after the first.
+  steps = filter.forgotten_after() / filter.age_step()
+  var rates = List<F64>()
+  for lap in 0..=30 {
+    for _ in 0..steps { deliver_step(edit filter, consumer, edit next) }
+    if lap > 0 { rates.push(chance_of_mistake(filter)) }
+  }
+
+  // Their mean may be over the rate by chance, up to six standard errors.
+  mean = rates.sum() / 30.0
+  error = (rates.sum(rate => (rate - mean).powi(2)) / 29.0 / 30.0).sqrt()
+  expect mean - 6.0 * error <= filter.error_rate() * (1.0 + 1e-9)
 }
