@@ -1,9 +1,10 @@
 # Notes
 
 ## Open questions about the spec
-- **Is what's left of that effect close enough for rule 5?** We take it to be, since only counting
-  every repeat would remove it. With `check_and_add`, the rate can be over `error_rate()` by a part
-  in 10,000 at a target of 0.01 or under, and by a part in 100 at any.
+- **Is `error_rate()` one of the answers that an earlier release's save has to keep?** We take those
+  to be the answers of `has`, `age` and `check_and_add`. The rate is worked out from the ring, by
+  today's bound, so that it's true for every consumer. It can be over the target that the save was
+  made for: by about a part in a million at 1e-6, by 8% at 0.1, and it's usually 1 at 0.5 or more.
 
 ## Rules that must always hold
 1. If I added an item within the window, I'm told that it was seen.
@@ -11,9 +12,12 @@
    reported as seen.
 3. My filter never takes more memory than it did when I made or restored it, however long the stream
    runs.
-4. I get a filter that fits my memory, my window and my error target, or a refusal if no ring does.
-5. New items are mistaken for old ones no more often than my target, even when the filter is fullest.
-6. An old item is forgotten in the end, without my ever clearing the filter.
+4. I get a filter that fits my memory, my window and my error target, or a refusal if no ring does
+   by the package's own bound on the error rate.
+5. A new filter mistakes new items for old ones no more often than my target, or than its
+   `error_rate()`, even when it's fullest. That's so whether I add every item or only those that
+   weren't seen, and by either call.
+6. A new filter forgets an old item in the end, without my ever clearing it, whichever of those I do.
 7. An item is never reported as older than it is.
 8. Saving and restoring, however often, never changes an answer. An item in its window is still
    seen, and an old one is still forgotten.
@@ -33,6 +37,9 @@
 - The window and ages are measured in the adds that count. Every `add` counts. `check_and_add` is
   free, and changes nothing, if the item's age is 0. Otherwise it's exactly an `add`, so an older
   repeat uses up the window: renewing it (rule 2) and the error target (rule 5) come first.
+- Every target above 0 and under 1 is allowed, but to keep rules 5, 6 and 15 a filter may be stricter
+  than was asked, and need more memory. A ring that would only fit by exact chances may be refused.
+- A new filter's slices have more bits than they ever take adds, so they can't fill.
 - A new filter is never crowded: its slices have at least 3 bits for each add in a step. An earlier
   release's save can be, at a target over 0.7, and keeps its answers. There a repeat of age 0 is only
   free just after a step's first add, since the ring would otherwise overfill (rules 5 and 6).
@@ -45,7 +52,7 @@
   faster. With a tighter limit it's smaller and slower, and keeps the rules above. But its step is
   smaller, and so is the storm of several messages that it rides out.
 - The least memory is that of the smallest ring whose step is at most an eighth of the window
-  (rounded up), with at most 4,096 steps in a window and 80 slices in a run. So a tiny window can
+  (rounded up), with at most 4,096 steps in a window and 80 slices in a run, that isn't crowded. So a tiny window can
   need more than a larger one: at 0.5, a window of 8 needs 72 bytes, and one of 9 needs 48.
 - The error rate is a mean over hashes. Small slices fill unevenly, so at a given moment the rate
   can be over the target: by about a fifth for a window of 100 at 0.01.

@@ -79,6 +79,10 @@ On this page, an add is a call that counts:
 | Earlier, but less than `forgotten_after()` adds ago | Less and less often |
 | Earlier still, or never | By mistake, with a chance of at most `error_rate` |
 
+The error rate holds whether you add every item or only those that weren't seen, and by either call.
+To allow for that and for storms, a filter may be stricter than you asked, most of all at a loose
+target.
+
 An age is never too high. Within the window, it's usually too low by less than three of
 `age_step()`, and a step is at most an eighth of the window, rounded up. Ages stop at the window,
 rounded up to a step, so an item that's fading out can be much older than its age says. The age of a
@@ -100,7 +104,7 @@ These are from bench/main.stet, with 8-byte items on one core of a Xeon server.
 | 100,000,000 | 1e-6 | 662 MB | 240 ns | 150 ns | 350 ns |
 
 Those are means. Once in every `age_step()` adds, an add also wipes one slice of the memory.
-`Filter.new` searches for its ring, which takes about 5 ms for a window of 10,000, 40 ms for a
+`Filter.new` searches for its ring, which takes up to 5 ms for a window of 10,000, 40 ms for a
 million, and 100 ms for the largest. `check_and_add` of a new item takes as long as `has` and `add`
 together, or somewhat longer, and a free repeat takes 30 to 80 ns.
 
@@ -202,6 +206,9 @@ these. Each prints as a readable message.
 They restore, and give the answers that they always did. So they keep the ring that they were made
 with, however often they're saved again.
 
+- **If you add only the messages that weren't seen, they can miss their target.** At 0.1 the rate
+  reaches 0.103, and at 0.9 the filter can end up skipping everything. Their `error_rate()` allows
+  for that, so it can be higher than it was: by 8% at 0.1, and it's usually 1 at 0.5 or more.
 - **At a target over 0.7, repeats of age 0 can count.** One message's storm may cost up to an
   `age_step()` more, and a storm of two can push all the others out.
 
@@ -250,8 +257,9 @@ of the slice's number x × `words` / 2^64, rounded down.
 - **The lowest error rate is just over `window` / 2^64,** since hashes have 64 bits. That's about
   6e-17 for a window of 1,000, 6e-14 for a million, and 6e-12 for 100 million. A lower one is
   `:out_of_reach`.
-- **A new item that's mistaken for one of age 0 is free too.** So with `check_and_add`, the rate can
-  be over `error_rate()` by a part in 10,000 at a target of 0.01 or under, and a part in 100 at any.
+- **Whether settings fit is judged by the package's own bound on the error rate.** So a ring that
+  would only fit by exact chances may be refused. The bound is within 1% of them at a target of 0.01
+  or under, and further off at looser ones.
 - **The least memory makes a filter several times slower, and its fading sharper.** Given room, a
   window of a million at 1e-6 takes 6.6 MB, and an item fades over 470,000 adds. In the least, which
   is 5.3 MB, lookups take three to six times as long, and an item fades over 63,000.
@@ -284,7 +292,8 @@ only one from an earlier release's save can be.
   it look younger. How often that happens is only tested.
 - **Sizes.** A new filter has the window that was asked for, a ring of at most `max_bytes`, and an
   `age_step()` of at most an eighth of the window (rounded up). The figure that `error_rate()` gives
-  is within the target. That real mistakes are as rare as that figure is only tested.
+  is within the target. That real mistakes are as rare as that figure is only tested. Each slice has
+  more bits than the adds that it takes before it's wiped.
 - **Refusals.** `:window_not_positive` and `:error_rate_out_of_range` are given just when they apply,
   in that order. The size in `:needs_more_memory` is exactly the least limit that's accepted, and a
   filter takes at most a quarter more. What's `:out_of_reach` at one limit is so at all of them.
@@ -305,7 +314,7 @@ evenly hashes are spread over a slice. Damage is found by checks that run on eve
 other rule is left to a check at run time.
 
 ## What's only tested
-- **That `error_rate()` is the true rate.** The formula takes the hash to be as good as random.
+- **That `error_rate()` bounds the true rate.** The formula takes the hash to be as good as random.
   - It's compared with exact chances, on rings up to the longest and at targets down to 1e-9.
   - Mistakes are counted at targets from 0.1 to 1e-6, and in the least memory at 1e-3, 1e-5 and 1e-6
     (test/error_rate.stet). At 1e-6 that expects only 10 or 20, so it would only show a rate that's
@@ -313,17 +322,20 @@ other rule is left to a check at run time.
   - Ids that share a long prefix or suffix meet the target, and every bit of a hash counts.
   - What free repeats add to it is estimated for windows from 33 to 100,000. Mistakes are counted
     with `check_and_add` at 0.99 and 0.9999, and at 0.01 while the whole window is replayed.
-  - No test covers a consumer that only adds the items that weren't seen. REVIEWS.md has a bug there.
-- **That a filter with an error rate of 0.7 or under isn't crowded.** That's tried at every length of
+  - For consumers that add every item or only the unseen ones, by either call, the chance is worked
+    out from the ring's bits, on drawn windows at targets from 0.01 to just under 1. With only the
+    unseen ones, mistakes are also counted at 0.1 to 0.5 (test/handling.stet), and at 0.9 and 0.99.
+- **That a save made for a target of 0.7 or under isn't crowded.** That's tried at every length of
   run.
 - **That a storm of up to `age_step()` messages costs under two adds each.** That's tried on drawn
   windows and storms, at targets from 1e-9 to just under 1.
 - **That replays are skipped with the window that "Choosing a window" advises.** That's tried on
   drawn sizes and orders, by each way of adding.
-- **That new items given to `check_and_add` push old ones out,** even at 0.9999.
+- **That new items go on pushing old ones out,** for each of those consumers, even at the loosest
+  targets.
 - **That settings which can fit are accepted.** The proofs would allow any of them to be called out
   of reach, or to be told that they need far more memory than they do. The least size is compared
-  with a search of every ring, on drawn windows up to 3,000, and at 20,000.
+  with a search of every ring that isn't crowded, on drawn windows up to 3,000, and at 20,000.
 - **That ages in the window are usually within three steps,** and that items fade gradually once
   they leave it. Both are tested on windows of some thousands, at targets from 0.1 to 1e-9.
 - **That the process itself takes about `bytes()` for a filter, and then doesn't grow** over ten

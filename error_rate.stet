@@ -5,27 +5,60 @@ import ./ring { Shape }
 // There are 2^64 hashes.
 const hash_count = 18_446_744_073_709_551_616.0
 
+// Every round of `at_fullest` gives a true bound. More would lower it by very little.
+const rounds = 4
+
+// For each of the slices that an add writes to, the chance that a new hash finds a run which begins
+// at that depth or above.
+type Matches = [F64; ring.max_run]
+
 // Returns an upper bound on the chance of a false match, at the ring's fullest: just before a turn,
-// with no item repeated. It takes the hash to be as good as random.
+// with no item repeated. It holds whether the items that seem to be repeats are added or left out,
+// and takes the hash to be as good as random.
 pub fn at_fullest(shape: Shape) -> F64 {
-  // An item that has the same hash as one in the ring matches, however large the slices are.
-  same_hash = F64(shape.slices() * shape.generation) / hash_count
-  expected_runs(shape) + same_hash
+  if can_fill(shape) { return 1.0 }
+
+  // The more that's left out, the fuller the slices, and so the more that's left out. This starts
+  // from the worst, in which every add sets a new bit, so it also covers a ring that's been
+  // unlucky.
+  var matches: Matches = [1.0; ring.max_run], runs = 1.0
+  for _ in 0..rounds { runs = expected_runs(shape, edit matches) }
+  min(runs + same_hash(shape), 1.0)
 }
 
+// The same, if no item is ever left out. It's lower, and quicker to work out.
+pub fn adding_all(shape: Shape) -> F64 {
+  var matches: Matches = [0.0; ring.max_run]
+  expected_runs(shape, edit matches) + same_hash(shape)
+}
+
+// Whether a slice takes enough adds to set all of its bits. A run of full slices matches every
+// item, and if those are left out, the ring never turns again.
+pub fn can_fill(shape: Shape) -> Bool { shape.run * shape.generation >= 64 * shape.slice_words }
+
 // Whether a slice has under 3 bits for each add in a generation, which takes an error rate over
-// 0.7. In any other ring, so few new hashes match the newest run that leaving them out of the count
-// adds less than a part in 100 to the rate.
+// 0.7. So many new hashes then match the newest run that repeats of age 0 can't all be free.
 pub fn is_crowded(shape: Shape) -> Bool { 64 * shape.slice_words < 3 * shape.generation }
 
+// An item that has the same hash as one in the ring matches, however large the slices are.
+fn same_hash(shape: Shape) -> F64 { F64(shape.slices() * shape.generation) / hash_count }
+
 // Returns the mean number of separate runs that a new hash finds. That's no less than the chance
-// that it finds any, and hardly more when the chance is small.
-fn expected_runs(shape: Shape) -> F64 {
-  // A slice at depth d has taken d + 1 generations of adds, up to `run` of them.
-  first_fill = -(F64(shape.generation) * (-1.0 / F64(64 * shape.slice_words)).log1p()).expm1()
+// that it finds any, and hardly more when the chance is small. It takes bounds on `matches`, and
+// leaves the ones that follow from them.
+fn expected_runs(shape: Shape, edit matches: Matches) -> F64 {
+  bits = F64(64 * shape.slice_words)
+  first_fill = -(F64(shape.generation) * (-1.0 / bits).log1p()).expm1()
+  most_fill = F64(shape.generation) / bits
+
+  // A slice at depth d has taken d + 1 generations of adds, up to `run` of them. An item that's
+  // left out for a run through this slice would have set no new bit in it, so those that are added
+  // set more than their share. But none sets more than one.
   var fills = [0.0; ring.max_run], full = 0.0, all_agree = 1.0
   for depth in 0..shape.run {
-    full += (1.0 - full) * first_fill
+    share = (1.0 - full) * first_fill
+    added = 1.0 - matches[depth]
+    full += if share < most_fill * added { share / added } else { most_fill }
     fills[depth] = full
     all_agree *= full
   }
@@ -34,9 +67,12 @@ fn expected_runs(shape: Shape) -> F64 {
   // past a slice swaps that slice for a full one, so the starts after the first `run` are all
   // alike.
   var runs = all_agree
-  for fill in fills[..min(shape.run, shape.spare)] {
-    all_agree *= full / fill
-    runs += (1.0 - fill) * all_agree
+  for depth, fill in fills[..shape.run] {
+    matches[depth] = runs
+    if depth < shape.spare {
+      all_agree *= full / fill
+      runs += (1.0 - fill) * all_agree
+    }
   }
 
   runs + F64(max(shape.spare - shape.run, 0)) * (1.0 - full) * all_agree

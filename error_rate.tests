@@ -43,7 +43,8 @@ test "the bound is never under the exact chance, and is close to it where that's
   }
 
   exact = exact_chance(shape)
-  bound = at_fullest(shape)
+  bound = adding_all(shape)
+  expect at_fullest(shape) >= exact * (1.0 - 1e-9)
   expect (exact_chance_by_streaks(shape) - exact).abs() <= exact * 1e-9
   expect bound >= exact * (1.0 - 1e-9)
   if exact < 0.1 { expect bound <= exact * 1.05 }
@@ -85,6 +86,19 @@ test "the largest slices still leave the chance that two items have the same has
   expect at_fullest(shape) == F64(2).powi(-32)
 }
 
+// With just one slice in a run, an item that isn't seen always sets a new bit.
+test "the bound allows for every add setting a new bit, where a consumer can bring that about" {
+  shape = Shape { run: 1, spare: each(1, 8), generation: each(1, 20, 63), slice_words: each(1, 30) }
+  fill = F64(shape.generation) / F64(64 * shape.slice_words)
+  exact = chances.of_a_run(1, List.filled(shape.slices(), fill))
+  expect at_fullest(shape) >= exact * (1.0 - 1e-9)
+}
+
+test "a ring whose slices can fill may come to see everything" {
+  shape = Shape { run: 4, spare: 8, generation: 16, slice_words: 1 }
+  expect at_fullest(shape) == 1.0 and adding_all(shape) < 1.0
+}
+
 // A generation that's over a third of a slice is at least 22, so there are at least 8 in a window.
 // The rate only grows with more of them, and with fuller slices.
 test "a ring that's only just crowded has an error rate over 0.7" {
@@ -92,7 +106,7 @@ test "a ring that's only just crowded has an error rate over 0.7" {
   generation = 64 * slice_words / 3 + 1
   shape = Shape { run: each(1..=ring.max_run), spare: 8, generation, slice_words }
   expect is_crowded(shape) and not is_crowded(Shape { ..shape, generation: generation - 1 })
-  expect at_fullest(shape) > 0.7
+  expect adding_all(shape) > 0.7
 }
 
 // Returns how many new hashes a generation takes in, if those that match the newest run aren't
@@ -119,12 +133,12 @@ fn generation_with_free_matches(shape: Shape) -> F64 {
 }
 
 // The small windows were the worst in a search of those up to 700.
-test "mistaken matches that don't count add little to the rate" {
+test "the bound allows for mistaken matches that don't count" {
   window = each(33, 105, 417, 505, 1000, 100_000)
   target = each(1e-6, 1e-3, 0.01, 0.1, 0.38, 0.7, 0.75, 0.87, 0.99)
   for shape in [tightest_shape(window, target), sizing.choose_shape(window, target, 1 << 40)] {
     exact = exact_chance_with(shape, generation_with_free_matches(shape))
     expect not is_crowded(shape)
-    expect exact <= at_fullest(shape) * if target <= 0.01 { 1.0001 } else { 1.01 }
+    expect exact <= at_fullest(shape)
   }
 }

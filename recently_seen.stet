@@ -201,8 +201,9 @@ pub fn Filter.bytes(self) -> Int {
   @ring.shape.bytes()
 }
 
-// A bound on the chance that a new item is reported as seen, at the filter's fullest. It's at most
-// what was asked for.
+// A bound on the chance that a new item is reported as seen, at the filter's fullest, whether
+// every item is added or just those that weren't seen. A new filter's is at most what was asked
+// for.
 pub fn Filter.error_rate(self) -> F64 { rates.at_fullest(@ring.shape) }
 
 // After this many more adds, nothing is left of an item, and it's as if it had never been added.

@@ -130,9 +130,13 @@ fn shrink(largest: Shape, target: F64) -> Shape {
   best
 }
 
-// A crowded ring can't ride out a storm, so it won't do at any target.
+// At any target, a ring has to ride out a storm and go on turning. Nearly all of those that a
+// search tries are ruled out by `adding_all`, which is only here for speed.
 fn meets(shape: Shape, target: F64) -> Bool {
-  not error_rate.is_crowded(shape) and error_rate.at_fullest(shape) <= target
+  not error_rate.is_crowded(shape)
+    and not error_rate.can_fill(shape)
+    and error_rate.adding_all(shape) <= target
+    and error_rate.at_fullest(shape) <= target
 }
 
 spec fn suits(shape: Shape, window: Int, target: F64) -> Bool {

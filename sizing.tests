@@ -62,6 +62,10 @@ test "a limit is refused only if no ring fits it" (window: Window, strictness: S
   expect_refused_only_if_no_ring_fits(window, target_for(strictness))
 }
 
+test "a limit is refused only if no ring fits it, at the loosest targets" (window: Window) {
+  expect_refused_only_if_no_ring_fits(window, each(0.9, 0.99, 1.0 - F64.epsilon()))
+}
+
 // The best rings here have runs of up to 53, and up to 4,000 spare slices.
 test "a limit is refused only if no ring fits it, where the best rings are long" {
   expect_refused_only_if_no_ring_fits(20_000, each(1e-3, 1e-9, 1.14e-15, 1.09e-15))

@@ -205,8 +205,15 @@ test "it keeps its promises when it's mixed with adds and restarts" (
 // ring would stop turning.
 test "at the loosest targets, new items still meet the error rate and push old ones out" {
   set_time_limit(120s)
-  (target, run, slice_words) = each((0.99, u64(7), u64(31)), (0.9999, u64(8), u64(18)))
-  var filter = each(Filter.new(10_000, target, limit), earlier_filter(10_000, run, slice_words))
+  new = Filter.new(10_000, each(0.99, 0.9999), limit)
+
+  // The crowded ones are held to the rates that were reported when they were made.
+  var (filter, rate) = each(
+    (new, new.error_rate()),
+    (earlier_filter(10_000, run: 7, slice_words: 31), 0.989_676),
+    (earlier_filter(10_000, run: 8, slice_words: 18), 0.999_881),
+  )
+
   var mistakes = 0
   for n in 0..100_000 {
     was_seen = filter.check_and_add("m{n}")
@@ -214,7 +221,7 @@ test "at the loosest targets, new items still meet the error rate and push old o
   }
 
   // At 0.9999, the bound leaves only 6 items that aren't mistaken, so this allows for chance.
-  expect F64(mistakes) <= filter.error_rate() * 50_000.0 + 5.0
+  expect F64(mistakes) <= rate * 50_000.0 + 5.0
 
   // This is the header's `newest`, which moves at each turn.
   newest = filter.save().le64(64)

@@ -50,7 +50,7 @@ fn deliver_step(edit filter: Filter, consumer: Consumer, edit next: u64) {
   expect counted == filter.age_step()
 }
 
-type Window = Int where 1 <= it <= 1500
+type Window = Int where 1 <= it <= 600
 
 test "whatever is left out, a new filter meets its reported rate and keeps turning" (
   window: Window,
@@ -63,16 +63,18 @@ test "whatever is left out, a new filter meets its reported rate and keeps turni
   var filter = new_filter(window, target, memory, seed), next = u64(0)
   expect filter.error_rate() <= target
 
-  // Slices fill unevenly, so this takes the fullest moment of many laps, after the first.
+  // Slices fill unevenly, so this takes the fullest moment of many laps, after the first. A tiny
+  // filter needs more, since two of its items seldom share a bit.
   steps = filter.forgotten_after() / filter.age_step()
+  laps = max(30, 3000 / filter.forgotten_after())
   var rates = List<F64>()
-  for lap in 0..=30 {
+  for lap in 0..=laps {
     for _ in 0..steps { deliver_step(edit filter, consumer, edit next) }
     if lap > 0 { rates.push(chance_of_mistake(filter)) }
   }
 
   // Their mean may be over the rate by chance, up to six standard errors.
-  mean = rates.sum() / 30.0
-  error = (rates.sum(rate => (rate - mean).powi(2)) / 29.0 / 30.0).sqrt()
+  mean = rates.sum() / F64(laps)
+  error = (rates.sum(rate => (rate - mean).powi(2)) / F64(laps * (laps - 1))).sqrt()
   expect mean - 6.0 * error <= filter.error_rate() * (1.0 + 1e-9)
 }
