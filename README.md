@@ -149,9 +149,11 @@ import local/recently_seen { Filter, Restorer }
 
 const max_bytes = 8_000_000
 
-fn resume() -> (Filter, Int) {
+data Settings { window: Int = 10_000, error_rate: F64 = 1e-6 }
+
+fn resume(asked: Settings) -> (Filter, Int) {
   file = io.open("seen.save") catch io.Error { reason: :missing, .. } {
-    return (Filter.new(window: 10_000, error_rate: 1e-6, max_bytes), 0)
+    return (Filter.new(asked.window, asked.error_rate, max_bytes), 0)
   }
 
   var restorer = Restorer.new(max_bytes)
@@ -168,8 +170,8 @@ fn save(seen: Filter, offset: Int) {
   })
 }
 
-fn consume(stream: [Text]) {
-  var (seen, start) = resume()
+fn consume(stream: [Text], settings: Settings = Settings {}) {
+  var (seen, start) = resume(settings)
   for offset in start..stream.size {
     id = stream[offset]
     if seen.has(id) { Console.print("skipping {id}") } else { Console.print("handling {id}") }
