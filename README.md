@@ -159,7 +159,21 @@ fn resume(asked: Settings) -> (Filter, Int) {
   var restorer = Restorer.new(max_bytes)
   file.read_with(piece => restorer.add(piece))
   (seen, bookmark) = restorer.finish()
+  report_differences(seen, asked)
   (seen, bookmark.to_int() else panic("the bookmark is an offset"))
+}
+
+// A restored filter has the settings that it was made with, whatever is asked for now.
+fn report_differences(seen: Filter, asked: Settings) {
+  if seen.window != asked.window {
+    (saved, wanted) = (seen.window.with_commas(), asked.window.with_commas())
+    Console.print("keeping the saved window of {saved}, though {wanted} was asked for")
+  }
+
+  if seen.error_rate() > asked.error_rate {
+    (saved, wanted) = (seen.error_rate(), asked.error_rate)
+    Console.print("keeping the saved error rate of {saved}, though {wanted} was asked for")
+  }
 }
 
 // The old file stays in place until the whole of the new one is on the disk.
@@ -203,6 +217,19 @@ these. Each prints as a readable message.
 | `:unknown_version(version)` | This release doesn't know that format. Later ones will still read version 1 |
 | `:damaged` | It's cut short, followed by extra bytes or altered, or its figures contradict each other |
 | `:needs_more_memory(bytes)` | The limit is under the saved filter's `bytes()`. The header shows this, before the memory is taken or the rest is checked |
+
+### Moving to new settings
+A filter can't be resized, since it doesn't hold its items. So while seen.save exists, the consumer
+above keeps the saved settings, and says so on each run. To move to new ones:
+
+1. Restore the save just for its bookmark, and make a new filter with `Filter.new`.
+2. If you can still read the messages before the bookmark, `add` the last `window` of them to the new
+   filter, oldest first, without handling them.
+3. Save the new filter with that bookmark.
+
+**This loses all that the old filter had seen,** apart from what step 2 adds again. A redelivery of
+any other message is handled twice. Deleting seen.save also moves to the new settings, but loses the
+bookmark too, so the consumer handles its whole stream again.
 
 ### Saves from earlier releases
 They restore, and give the answers that they always did. So they keep the ring that they were made
@@ -353,4 +380,5 @@ other rule is left to a check at run time.
   filter is saved to a file, and restored in another process that then adds to it
   (test/large_save.stet, with /proc). Each may peak 1 MB, a piece and a 2 MiB page above a process
   that only fills the filter. They measure under 0.3 MB above, as they do at 662 MB.
+- **That the consumer that resumes reports another window or a worse error rate,** on drawn settings.
 - **That adding between pieces doesn't compile** (test/misuse.sh).

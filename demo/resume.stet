@@ -16,7 +16,21 @@ fn resume(asked: Settings) -> (Filter, Int) {
   var restorer = Restorer.new(max_bytes)
   file.read_with(piece => restorer.add(piece))
   (seen, bookmark) = restorer.finish()
+  report_differences(seen, asked)
   (seen, bookmark.to_int() else panic("the bookmark is an offset"))
+}
+
+// A restored filter has the settings that it was made with, whatever is asked for now.
+fn report_differences(seen: Filter, asked: Settings) {
+  if seen.window != asked.window {
+    (saved, wanted) = (seen.window.with_commas(), asked.window.with_commas())
+    Console.print("keeping the saved window of {saved}, though {wanted} was asked for")
+  }
+
+  if seen.error_rate() > asked.error_rate {
+    (saved, wanted) = (seen.error_rate(), asked.error_rate)
+    Console.print("keeping the saved error rate of {saved}, though {wanted} was asked for")
+  }
 }
 
 // The old file stays in place until the whole of the new one is on the disk.
