@@ -77,6 +77,27 @@ test "a save that was only partly written over an older one is damaged" {
   expect_refused(concat([older[..written], newer[written..]]), :damaged)
 }
 
+// Tries the start of one save with the rest of the other, at every byte.
+fn expect_tears_refused(start: [u8], rest: [u8]) {
+  for at in 0..=start.size {
+    torn = concat([start[..at], rest[min(at, rest.size)..]])
+    if torn != start and torn != rest { expect_refused(torn, :damaged) }
+  }
+}
+
+fn with_crc(bytes: [u8], carried_from: u64 = 0) -> List<u8> {
+  concat([bytes, crc.crc64(carried_from, bytes).le_bytes()])
+}
+
+// The saves are a whole lap of the ring apart, so they have the same header.
+test "a torn save is damaged, even if its bookmark ends in its own CRC" {
+  set_time_limit(120s)
+  width = each(3992, 8)
+  older = filter_with(3000).save(with_crc("3000".pad_end(width)))
+  newer = filter_with(4456).save(with_crc("4456".pad_end(width)))
+  expect_tears_refused(newer, older)
+}
+
 test "another version is unknown, whatever follows its number" {
   version = each(0, 2)
   bytes = forged(sample(), [(:version, version)])
