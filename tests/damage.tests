@@ -1,5 +1,6 @@
 import crc
 import recently_seen { Filter, RestoreRefusal, Restorer }
+import xxh
 import ./samples { filter_with, limit, restore_in_pieces }
 
 // These are the places that README.md gives.
@@ -96,6 +97,49 @@ test "a torn save is damaged, even if its bookmark ends in its own CRC" {
   older = filter_with(3000).save(with_crc("3000".pad_end(width)))
   newer = filter_with(4456).save(with_crc("4456".pad_end(width)))
   expect_tears_refused(newer, older)
+}
+
+type Few = Int where 0 <= it <= 30
+type Note = List<u8> where it.size <= 40
+
+// A bookmark can end in a sum of itself, or of anything else that its writer knows.
+type Ending = nothing | own_crc | own_xxh64 | crc_from_header | crc_of_ring
+
+fn save_with(filter: Filter, note: Note, ending: Ending) -> List<u8> {
+  draft = filter.save(concat([note, [0; 8]]))
+  ring_start = 96 + note.size + 8
+  filter.save(match ending {
+    :nothing => note
+    :own_crc => with_crc(note)
+    :own_xxh64 => concat([note, xxh.xxh64(note).le_bytes()])
+    :crc_from_header => with_crc(note, carried_from: draft.load_le64(88))
+    :crc_of_ring => {
+      concat([note, crc.crc64(0, draft[ring_start..ring_start + filter.bytes()]).le_bytes()])
+    }
+  })
+}
+
+test "a mix of two saves is damaged, whatever their bookmarks hold" (
+  notes: (Note, Note),
+  ending: Ending,
+  adds: (Few, Few),
+  seed: u64,
+) {
+  var filter = Filter.new(8, 0.01, limit, seed), later_note = notes.1
+  samples.add_items(edit filter, 0, adds.0)
+  older = save_with(filter, notes.0, ending)
+
+  // The headers are the same after a whole lap, if the bookmarks have one size.
+  samples.add_items(edit filter, 100, 100 + each(adds.1, filter.forgotten_after()))
+  if each(false, true) {
+    later_note.grow_to(notes.0.size, 1)
+    later_note.truncate(notes.0.size)
+  }
+
+  // A disk may write the start of the newer save first, or its end.
+  newer = save_with(filter, later_note, ending)
+  expect_tears_refused(newer, older)
+  expect_tears_refused(older, newer)
 }
 
 test "another version is unknown, whatever follows its number" {
