@@ -21,8 +21,8 @@
 7. An item is never reported as older than it is.
 8. Saving and restoring, however often, never changes an answer. An item in its window is still
    seen, and an old one is still forgotten.
-9. A save that was cut short or damaged is refused, and never gives me a filter that quietly misses
-   items.
+9. A save that was cut short, damaged or partly written over an older one is refused, whatever the
+   bookmarks hold, and never gives me a filter that quietly misses items.
 10. A restored filter fits the memory that I stated. No bytes, even forged ones, make a restore
     panic or take a ring beyond that limit.
 11. The same settings, seed, adds and bookmark give me the same save on any machine, whatever
@@ -68,4 +68,7 @@
   refused, every later call on it is refused in the same way.
 - The memory limit is checked as soon as the header is known to be sound. So a save that's too large,
   and is also damaged after its header, is refused as needing more memory.
-- A change to the mark is "not a save", and a change to the version is an unknown version.
+- A change to the mark is "not a save", and a change to the version is an unknown version. A change
+  from one known version to the other is damage.
+- Every save is written in version 2, even of a filter that was restored from version 1. A mix of two
+  saves of version 1 is the one exception to rule 9, since nothing in them can show it.

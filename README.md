@@ -214,7 +214,7 @@ these. Each prints as a readable message.
 | Refusal | Why |
 |-|-|
 | `:not_a_save` | The bytes don't begin with the whole mark |
-| `:unknown_version(version)` | This release doesn't know that format. Later ones will still read version 1 |
+| `:unknown_version(version)` | This release doesn't know that format. Later ones will still read versions 1 and 2 |
 | `:damaged` | It's cut short, followed by extra bytes or altered, or its figures contradict each other |
 | `:needs_more_memory(bytes)` | The limit is under the saved filter's `bytes()`. The header shows this, before the memory is taken or the rest is checked |
 
@@ -233,22 +233,24 @@ bookmark too, so the consumer handles its whole stream again.
 
 ### Saves from earlier releases
 They restore, and give the answers that they always did. So they keep the ring that they were made
-with, however often they're saved again.
+with, however often they're saved again. To be rid of the first two faults here, move to a new filter.
 
 - **If you add only the messages that weren't seen, they can miss their target.** At 0.1 the rate
   reaches 0.103, and at 0.9 the filter can end up skipping everything. Their `error_rate()` allows
   for that, so it can be higher than it was: by 8% at 0.1, and it's usually 1 at 0.5 or more.
 - **At a target over 0.7, repeats of age 0 can count.** One message's storm may cost up to an
   `age_step()` more, and a storm of two can push all the others out.
+- **A mix of two saves of version 1 can be accepted,** if the bookmarks end in their own CRC. Saving
+  the filter again writes version 2, which rules that out, and which earlier releases can't read.
 
 ### The format
-A save is 104 bytes larger than `bytes()` plus the bookmark. Each number is unsigned, 64 bits and
-little-endian.
+A save is 136 bytes larger than `bytes()` plus the bookmark. Each number is unsigned, 64 bits and
+little-endian. Version 1, which earlier releases wrote, is the same without the seal.
 
 | Offset | What | Rule |
 |-:|-|-|
 | 0 | The mark | `RSFILTER` in ASCII |
-| 8 | The version | 1 |
+| 8 | The version | 2 |
 | 16 | `window` | Over (`spare` - 1) × `step`, and at most `spare` × `step` |
 | 24 | `seed` | |
 | 32 | `run`, the slices that an add writes to | 1 to 80 |
@@ -261,7 +263,8 @@ little-endian.
 | 88 | The header's checksum | The CRC-64/XZ of bytes 0 to 87 |
 | 96 | The bookmark | |
 | Next | The ring: `run` + `spare` slices, from slot 0 up | |
-| Last 8 | The checksum | The CRC-64/XZ of all the earlier bytes, apart from 88 to 95 |
+| Next 8 | The checksum | The CRC-64/XZ of all the earlier bytes, apart from 88 to 95 |
+| Last 32 | The seal | The SHA-256 of all the bytes before the ring |
 
 Slices get older from slot `newest` upward, and wrap around. For an item's bit in a slot, let x be
 SplitMix64's mix of XXH64(item, `seed`) + slot × 0x9e3779b97f4a7c15, modulo 2^64. It's bit x mod 64
@@ -269,12 +272,12 @@ of the slice's number x × `words` / 2^64, rounded down.
 
 ### What damage is detected
 - A save is always refused if it's cut short, has bytes added at the end, or has one byte changed.
-- Other accidents, such as a save that's partly written over an older one, get past a checksum with
-  a chance of about 1 in 2^64.
-- Damage to the mark or the version shows as `:not_a_save` or `:unknown_version`.
+- A save that's partly written over an older one is refused, whatever their bookmarks hold. That, or
+  any other accident, gets past the checks with a chance of about 1 in 2^64.
+- Damage to the mark shows as `:not_a_save`, and to the version usually as `:unknown_version`.
 - **A consistent forgery isn't detected.** Anyone who can write your saves can make the checksums
-  right, and so make a filter miss items, or take everything for a free repeat. They can't make a
-  restore panic, or exceed `max_bytes`.
+  and the seal right, and so make a filter miss items, or take everything for a free repeat. They
+  can't make a restore panic, or exceed `max_bytes`.
 - Nor is a sound save that's out of date, or another consumer's. Use the bookmark to tell.
 
 ## Limits
@@ -326,15 +329,19 @@ only one from an earlier release's save can be.
 - **Refusals.** `:window_not_positive` and `:error_rate_out_of_range` are given just when they apply,
   in that order. The size in `:needs_more_memory` is exactly the least limit that's accepted, and a
   filter takes at most a quarter more. What's `:out_of_reach` at one limit is so at all of them.
-- **Saving.** A filter is saved unless the bookmark is over 4,096 bytes. The save is 104 bytes more
+- **Saving.** A filter is saved unless the bookmark is over 4,096 bytes. The save is 136 bytes more
   than `bytes()` and the bookmark, and pieces of any sizes join to it. Two saves are equal just when
   their windows, seeds, rings and bookmarks are.
-- **Restoring.** Whole or in any pieces, a save is accepted if its filter's `bytes()` is within the
-  limit. Otherwise `restore` or `finish` refuses it as needing that much. The bookmark comes back,
-  and the filter has the original's figures, answers, ages and saves, then and after any more calls.
+- **Restoring.** Whole or in any pieces, a save of either version is accepted if its filter's
+  `bytes()` is within the limit. Otherwise `restore` or `finish` refuses it as needing that much. From
+  a save by this release, the bookmark comes back, and the filter has the original's figures,
+  answers, ages and saves, then and after any more calls.
 - **Damage.** A save that's cut short, extended or changed in one byte is refused. Whatever the
-  bytes, a restore only returns a filter whose ring fits the limit, and whose save is exactly those
-  bytes.
+  bytes, a restore only returns a filter whose ring fits the limit, and whose save, in their version,
+  is exactly those bytes.
+- **Torn saves.** If the start of one save of version 2 and the rest of another are accepted, they're
+  the whole of the first, or their header and bookmark have the SHA-256 of the second's. That the
+  checksum then refuses a ring that isn't the second's is only tested.
 - **Running.** `add`, `check_and_add`, `has` and `age` never allocate, and always finish. No call
   panics, though making, saving or restoring a filter can run the machine out of memory.
 
@@ -370,11 +377,13 @@ other rule is left to a check at run time.
 - **That the process itself takes about `bytes()` for a filter, and then doesn't grow** over ten
   million adds (test/long_stream.stet, on a system that has /proc).
 - **That a save has the format above, on any machine.** It's compared with one that a separate
-  program wrote (tests/version_1.save), which every release has to restore. That test also passes with
-  `--js` and `--wasm`, which the gate doesn't run.
+  program wrote (tests/version_2.save). That test also passes with `--js` and `--wasm`, which the gate
+  doesn't run.
+- **That an earlier release's saves give the answers that they did.** That's tried on the saves of
+  version 1 in tests/. Every release has to restore all of the saves there.
 - **Which refusal damage gets,** and that it's never `:needs_more_memory` for a save that fitted.
-  That's tried on every prefix and every changed bit of one save, on saves that were partly written
-  over, and on forged figures.
+  That's tried on every prefix and every changed bit of a save of each version, on forged figures,
+  and on saves torn at every byte, with drawn bookmarks that are made to cancel a checksum.
 - **That a `Restorer`'s `add` gives the same refusal as `finish` would,** such as the memory needed.
 - **That a refusal for memory comes before any is taken, and that pieces take little.** A 66 MB
   filter is saved to a file, and restored in another process that then adds to it

@@ -1,7 +1,8 @@
 // The package's promises about several calls. This file is only here for its proofs.
 
+import sha256
 import ./recently_seen { Filter }
-import ./save_format
+import ./save_format { front_of }
 
 // The filter can be in any state, so this covers an item's first add and each renewal alike. The
 // later items can be anything, including the item itself.
@@ -280,4 +281,34 @@ pub proof fn changed_byte_is_no_save(
   // Every save has the right checksums, and they can't still be right once a byte has changed.
   recently_seen.save_has_right_checksums(filter, bookmark, saved)
   save_format.checksums_show_change(saved, at, byte)
+}
+
+// Joins the start of one save to the rest of another, as a crash does. If that's a save at all,
+// it's the first, or else its header and bookmark have the SHA-256 of the second's.
+pub proof fn torn_save_keeps_its_bookmark(
+  newer: Filter,
+  newer_bookmark: [u8],
+  older: Filter,
+  older_bookmark: [u8],
+  at: Size,
+  restored: Filter,
+  bookmark: [u8],
+) {
+  require newer_bookmark.size <= 4096 and older_bookmark.size <= 4096
+
+  spec start = newer.saved_with(newer_bookmark)
+  spec rest = older.saved_with(older_bookmark)
+  spec torn = start[..min(at, start.size)] + rest[min(at, min(start.size, rest.size))..]
+
+  require restored.is_saved_as(torn, bookmark)
+
+  claim torn == start or sha256.sha256_of(front_of(torn)) == sha256.sha256_of(front_of(rest))
+
+  recently_seen.save_has_right_checksums(newer, newer_bookmark, start)
+  recently_seen.save_has_right_checksums(older, older_bookmark, rest)
+  recently_seen.save_has_right_checksums(restored, bookmark, torn)
+  if at > rest.size - 32 {
+    recently_seen.same_header_same_size(newer, newer_bookmark, start, restored, bookmark, torn)
+    prove front_of(torn) == front_of(start)
+  }
 }

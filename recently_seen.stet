@@ -23,7 +23,7 @@ import xxh
 import ./error_rate as rates
 import ./ring { Ring }
 import ./save_body { Body }
-import ./save_format { BookmarkSize, Header, bytes_of }
+import ./save_format { BookmarkSize, Header, Version, bytes_of, version_in }
 import ./sizing
 
 pub type Refusal = sizing.Refusal

@@ -6,7 +6,7 @@ pub type RestoreRefusal = save_format.RestoreRefusal
 
 // Returns the filter that was saved, and its bookmark. The filter allocates at most `max_bytes`.
 pub fn Filter.restore(saved: [u8], max_bytes: Int) -> (Filter, List<u8>) fails RestoreRefusal {
-  // It only accepts the very bytes that the filter it returns would be saved as.
+  // It only accepts the very bytes that the filter it returns would be saved as, in their version.
   claim if succeeds {
     result.0.bytes() <= max_bytes and result.0.is_saved_as(saved, result.1)
   }
@@ -124,7 +124,11 @@ pub fn Restorer.finish(take self) -> (Filter, List<u8>) fails RestoreRefusal {
   } by {
     save_has_its_parts(filter, bookmark, @given)
     if @stage is :in_body(body) {
-      save_format.only_one_header(body.header, filter.header(bookmark.size), @given)
+      save_format.only_one_header(
+        body.header,
+        filter.header(version_in(@given), bookmark.size),
+        @given,
+      )
     }
   }
 

@@ -14,7 +14,8 @@ pub type Body {
   words: List<u64>,
   // This covers as much of the bookmark and the ring as has come.
   checksum: u64,
-  stated_checksum: List<u8> = [],
+  // The checksum and the seal that the save ends with.
+  ending: List<u8> = [],
   // All that has come since the header. Only proofs have this.
   pub readonly given: ProofOnly<List<u8>> = proof_only([]),
 }
@@ -30,7 +31,7 @@ pub type Body {
     @header.checksum(),
     @given[..min(@at, @header.ring_end()) - save_format.header_size],
   )
-  claim @stated_checksum == @given[min(@at, @header.ring_end()) - save_format.header_size..]
+  claim @ending == @given[min(@at, @header.ring_end()) - save_format.header_size..]
 
 pub fn Body.new(header: Header, header_checksum: u64) -> Body {
   require header.is_consistent()
@@ -60,7 +61,7 @@ pub fn Body.add(edit self, piece: [u8]) fails RestoreRefusal {
 
   @bookmark.extend(piece[..from])
   @checksum = crc.crc64(@checksum, piece[..to])
-  @stated_checksum.extend(piece[to..])
+  @ending.extend(piece[to..])
   save_format.add_word_bytes(edit @words, @header.ring_bytes_before(@at), piece[from..to])
   @at += piece.size
   @given = proof_only(@given + piece)
@@ -86,7 +87,8 @@ pub fn Body.finish(take self) -> (Ring, List<u8>) fails RestoreRefusal {
   }
 
   proof sound_body_is_true(self)
-  if @at < @header.save_size() or @stated_checksum.le64(0) != @checksum { fail :damaged }
+  if @at < @header.save_size() or @ending.le64(0) != @checksum { fail :damaged }
+  if @ending[save_format.checksum_size..] != @header.seal(@bookmark) { fail :damaged }
 
   // A ring that has had no adds has no bits.
   if @header.adds_since_turn == 0 and @words.any(word => word != 0) { fail :damaged }

@@ -1,12 +1,13 @@
-// The layout of a save, which README.md gives in full: a header, the bookmark, the ring's words and
-// a checksum. Every number is 64 bits, little-endian.
+// The layout of a save, which README.md gives in full: a header, the bookmark, the ring's words, a
+// checksum and a seal. Version 1 has no seal. Every number is 64 bits, little-endian.
 //
 // Careful: later releases have to read these saves. A change to the layout, or to where an item's
-// bits go in a ring, needs a new version beside this one.
+// bits go in a ring, needs a new version beside these.
 
 part proofs/save_format
 
 import crc
+import sha256
 import ./ring { Generation, Run, Shape, Spare, Words }
 
 pub const max_bookmark_size = 4096
@@ -15,7 +16,8 @@ pub const checksum_size = 8
 
 // This is "RSFILTER", as a little-endian number.
 const mark: u64 = 0x5245_544c_4946_5352
-const version: u64 = 1
+
+pub const latest_version = 2
 
 pub type RestoreRefusal =
   | not_a_save
@@ -37,10 +39,12 @@ RestoreRefusal is Shown {
   }
 }
 
+pub type Version = Int where 1 <= it <= latest_version
 pub type Window = Int where it >= 1
 pub type BookmarkSize = Int where 0 <= it <= max_bookmark_size
 
 pub data Header {
+  version: Version,
   window: Window,
   seed: u64,
   shape: Shape,
@@ -65,7 +69,11 @@ pub fn Header.ring_start(self) -> Int { header_size + @bookmark_size }
 
 pub fn Header.ring_end(self) -> Int { @ring_start() + @shape.bytes() }
 
-pub fn Header.save_size(self) -> Int { @ring_end() + checksum_size }
+pub fn Header.save_size(self) -> Int { @ring_end() + checksum_size + @seal_size() }
+
+pub fn Header.seal_size(self) -> Int {
+  if @version == 1 { 0 } else { 32 }
+}
 
 // How many of the ring's bytes are among the first `at` of the save.
 pub fn Header.ring_bytes_before(self, at: Size) -> Size {
@@ -85,7 +93,7 @@ pub fn Header.bytes(self) -> List<u8> {
 fn Header.fields(self) -> [u64; 11] {
   [
     mark,
-    version,
+    u64(@version),
     u64(@window),
     @seed,
     u64(@shape.run),
@@ -126,7 +134,7 @@ pub fn read_header(bytes: [u8], max_bytes: Int) -> Header fails RestoreRefusal {
 
   // Another version may have another header, so this comes before the checksum.
   found = bytes.le64(8) else fail :damaged
-  if found != version { fail :unknown_version(found) }
+  if Version.of(found) is none { fail :unknown_version(found) }
 
   if bytes.size < header_size { fail :damaged }
   if crc.crc64(0, bytes[..header_size - checksum_size]) != header_checksum(bytes) { fail :damaged }
@@ -144,6 +152,7 @@ fn read_fields(bytes: [u8]) -> Header? {
   require bytes.size >= header_size
 
   Header {
+    version: try Version.of(bytes.load_le64(8)),
     window: try Window.of(bytes.load_le64(16)),
     seed: bytes.load_le64(24),
     shape: Shape {
@@ -164,6 +173,16 @@ pub fn header_checksum(header_bytes: [u8]) -> u64 {
   require header_bytes.size >= header_size
 
   header_bytes.load_le64(header_size - checksum_size)
+}
+
+// The seal ties a save's end to its header and bookmark. The checksum can't, since bookmarks are
+// the user's, and many differ in ways that a CRC doesn't show. All that end in their own CRC do.
+pub fn Header.seal(self, bookmark: [u8]) -> List<u8> {
+  require bookmark.size == @bookmark_size
+  claim result == @seal_of(bookmark)
+
+  if @version == 1 { return [] }
+  copy sha256.sha256(@bytes() + bookmark)[..]
 }
 
 // Appends the bytes in from..to of the words. Either end can be inside a word.
@@ -237,6 +256,15 @@ pub spec fn Header.checksum(self) -> u64 { crc.crc64_of(0, bytes_of(@fields())) 
 
 pub spec fn Header.encoded(self) -> [u8] { bytes_of(@fields()) + bytes_of([@checksum()]) }
 
+pub spec fn Header.seal_of(self, bookmark: [u8]) -> [u8] {
+  if @version == 1 { [] } else { sha256.sha256_of(@encoded() + bookmark) }
+}
+
+// The version of a save that begins with these bytes.
+pub spec fn version_in(bytes: [u8]) -> Version {
+  if bytes.get(8) == 1 { 1 } else { latest_version }
+}
+
 // Whether this is a sound header, and the bytes begin with it.
 pub spec fn Header.begins(self, bytes: [u8]) -> Bool {
   @is_consistent() and bytes.size >= header_size and bytes[..header_size] == @encoded()
@@ -252,5 +280,5 @@ pub spec fn Header.describes(self, bookmark: [u8], words: [u64]) -> Bool {
 // All that follows the header in a save.
 pub spec fn Header.body(self, bookmark: [u8], words: [u64]) -> [u8] {
   covered = bookmark + bytes_of(words)
-  covered + bytes_of([crc.crc64_of(@checksum(), covered)])
+  covered + bytes_of([crc.crc64_of(@checksum(), covered)]) + @seal_of(bookmark)
 }

@@ -40,9 +40,11 @@ pub type Saver {
   at: Size,
   // This covers the front, and as much of the ring as has been given out.
   checksum: u64,
+  seal: List<u8>,
 }
   where front.size == header.ring_start()
     and words.size == header.shape.words()
+    and seal.size == header.seal_size()
     and at <= header.save_size()
 
 // Starts a save whose pieces join to `save(bookmark)`.
@@ -54,12 +56,13 @@ pub fn Filter.saver(self, bookmark: [u8] = []) -> Saver fails SaveRefusal {
     succeeds and result.remaining() == @saved_with(bookmark)
   }
 
-  header = @header(BookmarkSize.of(bookmark.size) else fail :bookmark_too_long)
+  bookmark_size = BookmarkSize.of(bookmark.size) else fail :bookmark_too_long
+  header = @header(save_format.latest_version, bookmark_size)
   var front = header.bytes()
   checksum = crc.crc64(save_format.header_checksum(front), bookmark)
   proof save_format.one_word(header.checksum())
   front.extend(bookmark)
-  Saver { header, front, words: @ring.words, at: 0, checksum }
+  Saver { header, front, words: @ring.words, at: 0, checksum, seal: header.seal(bookmark) }
 }
 
 // Returns the save's next `size` bytes, or all that are left if that's fewer. Returns none once
@@ -102,13 +105,18 @@ fn Saver.advance_to(edit self, end: Size) -> List<u8> {
   proof save_format.checksum_carries_on(@checksum, ring_bytes[from..to], ring_bytes[to..])
   proof save_format.one_word(checksum)
 
-  piece.extend(checksum.le_bytes()[max(@at - ring_end, 0)..max(end - ring_end, 0)])
+  if end > ring_end {
+    ending = checksum.le_bytes()[..] + @seal
+    piece.extend(ending[max(@at - ring_end, 0)..end - ring_end])
+  }
+
   (@at, @checksum) = (end, checksum)
   piece
 }
 
-fn Filter.header(self, bookmark_size: BookmarkSize) -> Header {
+fn Filter.header(self, version: Version, bookmark_size: BookmarkSize) -> Header {
   Header {
+    version,
     window: @window,
     seed: @seed,
     shape: @ring.shape,
@@ -121,14 +129,23 @@ fn Filter.header(self, bookmark_size: BookmarkSize) -> Header {
 // The bytes of the filter's save.
 pub spec fn Filter.saved_with(self, bookmark: [u8]) -> [u8] {
   require bookmark.size <= save_format.max_bookmark_size
-  claim result.size == @bytes() + bookmark.size + 104
+  claim result.size == @bytes() + bookmark.size + 136
 
-  header = @header(bookmark.size)
+  @saved_in(save_format.latest_version, bookmark)
+}
+
+// The same, in any version of the format.
+spec fn Filter.saved_in(self, version: Version, bookmark: [u8]) -> [u8] {
+  require bookmark.size <= save_format.max_bookmark_size
+  claim version_in(result) == version
+
+  header = @header(version, bookmark.size)
   header.encoded() + header.body(bookmark, @ring.words)
 }
 
+// Whether the bytes are the filter's save, by this release or an earlier one.
 pub spec fn Filter.is_saved_as(self, bytes: [u8], bookmark: [u8]) -> Bool {
-  bookmark.size <= save_format.max_bookmark_size and bytes == @saved_with(bookmark)
+  bookmark.size <= save_format.max_bookmark_size and bytes == @saved_in(version_in(bytes), bookmark)
 }
 
 // The bytes that haven't been given out yet.
@@ -137,5 +154,5 @@ pub spec fn Saver.remaining(self) -> [u8] { @whole()[@at..] }
 spec fn Saver.whole(self) -> [u8] {
   ring_bytes = bytes_of(@words)
   checksum = crc.crc64_of(@checksum, ring_bytes[@header.ring_bytes_before(@at)..])
-  @front + ring_bytes + bytes_of([checksum])
+  @front + ring_bytes + bytes_of([checksum]) + @seal
 }

@@ -68,7 +68,7 @@ internal proof fn same_latest_same_answer(a: Filter, b: Filter, item: [u8]) {
 proof fn save_has_its_parts(filter: Filter, bookmark: [u8], bytes: [u8]) {
   require filter.is_saved_as(bytes, bookmark)
 
-  spec header = filter.header(bookmark.size)
+  spec header = filter.header(version_in(bytes), bookmark.size)
   claim header.begins(bytes) and bytes.size == header.save_size()
   claim header.describes(bookmark, filter.ring.words)
   claim bytes[save_format.header_size..] == header.body(bookmark, filter.ring.words)
@@ -89,8 +89,8 @@ internal proof fn same_save_same_filter(
   require a.is_saved_as(bytes, a_bookmark) and b.is_saved_as(bytes, b_bookmark)
   claim a.is_same_as(b) and a_bookmark == b_bookmark
 
-  header = a.header(a_bookmark.size)
-  save_format.only_one_header(header, b.header(b_bookmark.size), bytes)
+  header = a.header(version_in(bytes), a_bookmark.size)
+  save_format.only_one_header(header, b.header(version_in(bytes), b_bookmark.size), bytes)
   save_format.same_bytes_same_words(a.ring.words, b.ring.words)
 }
 
@@ -106,15 +106,21 @@ internal proof fn same_header_same_size(
   require a_bytes[..save_format.header_size] == b_bytes[..save_format.header_size]
   claim a_bytes.size == b_bytes.size
 
-  save_format.only_one_header(a.header(a_bookmark.size), b.header(b_bookmark.size), a_bytes)
+  version = version_in(a_bytes)
+  save_format.only_one_header(
+    a.header(version, a_bookmark.size),
+    b.header(version, b_bookmark.size),
+    a_bytes,
+  )
 }
 
 internal proof fn save_has_right_checksums(filter: Filter, bookmark: [u8], bytes: [u8]) {
   require filter.is_saved_as(bytes, bookmark)
   claim save_format.has_right_checksums(bytes)
 
-  header = filter.header(bookmark.size)
+  header = filter.header(version_in(bytes), bookmark.size)
   covered = bookmark + bytes_of(filter.ring.words)
   save_format.header_is_its_fields(header, bytes)
+  prove save_format.front_of(bytes) == header.encoded() + bookmark
   save_format.load_is_word(bytes, header.ring_end(), crc.crc64_of(header.checksum(), covered))
 }

@@ -32,7 +32,7 @@ pub proof fn header_is_its_fields(header: Header, bytes: [u8]) {
   require bytes.size >= header_size
   claim (bytes[..header_size] == header.encoded())
     == (bytes.load_le64(0) == mark
-      and bytes.load_le64(8) == version
+      and bytes.load_le64(8) == header.version
       and bytes.load_le64(16) == header.window
       and bytes.load_le64(24) == header.seed
       and bytes.load_le64(32) == header.shape.run
@@ -64,21 +64,35 @@ pub proof fn same_bytes_same_words(a: [u64], b: [u64]) {
   loads_are_words(bytes_of(a), a)
 }
 
+spec fn checksum_start(bytes: [u8]) -> Int {
+  bytes.size - checksum_size - if version_in(bytes) == 1 { 0 } else { 32 }
+}
+
+// The header and the bookmark at the start of a save.
+pub spec fn front_of(bytes: [u8]) -> [u8] {
+  bytes[..min(header_size + (bytes.le64(80) else 0), bytes.size)]
+}
+
+// Whether the two checksums are right, and so is the seal if there is one.
 pub spec fn has_right_checksums(bytes: [u8]) -> Bool {
-  end = bytes.size - checksum_size
+  end = checksum_start(bytes)
   end >= header_size
+    and end >= front_of(bytes).size
     and bytes.load_le64(88) == crc.crc64_of(0, bytes[..88])
     and bytes.load_le64(end) == crc.crc64_of(bytes.load_le64(88), bytes[header_size..end])
+    and (version_in(bytes) == 1 or bytes[bytes.size - 32..] == sha256.sha256_of(front_of(bytes)))
 }
 
 pub proof fn checksums_show_change(bytes: [u8], at: Int, byte: u8) {
   require has_right_checksums(bytes) and 0 <= at < bytes.size and byte != bytes[at]
   claim not has_right_checksums(bytes.with_item_at(at, byte))
 
-  end = bytes.size - checksum_size
+  end = checksum_start(bytes)
   if at < 88 {
     crc.crc64_shows_change(0, bytes[..88], at, byte)
   } else if header_size <= at < end {
     crc.crc64_shows_change(bytes.load_le64(88), bytes[header_size..end], at - header_size, byte)
+  } else if at >= end {
+    prove front_of(bytes.with_item_at(at, byte)) == front_of(bytes)
   }
 }

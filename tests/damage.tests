@@ -1,5 +1,6 @@
 import crc
 import recently_seen { Filter, RestoreRefusal, Restorer }
+import sha256
 import xxh
 import ./samples { filter_with, limit, restore_in_pieces }
 
@@ -17,21 +18,38 @@ table Field     | at: Int {
   bookmark_size | 80
 }
 
-fn sample() -> List<u8> { filter_with(3000).save("offset=3000") }
+// Each test that uses this runs on both versions.
+fn sample() -> List<u8> {
+  each(filter_with(3000).save("offset=3000"), copy samples.version_1_window_1000)
+}
 
 fn expect_refused(bytes: [u8], refusal: RestoreRefusal, max_bytes: Int = limit) {
   expect Filter.restore(bytes, max_bytes) fails refusal
   expect restore_in_pieces(bytes, 61, max_bytes) fails refusal
 }
 
-// Changes some fields, and makes both checksums right again.
+// Changes some fields, and makes both checksums and any seal right again.
 fn forged(saved: [u8], changes: [(Field, Int)]) -> List<u8> {
   var bytes = copy saved
   for (field, value) in changes { bytes.store_le64(field.at, u64.wrap(value)) }
-  end = bytes.size - 8
+  is_sealed = saved.load_le64(8) == 2
+  end = bytes.size - if is_sealed { 40 } else { 8 }
   bytes.store_le64(88, crc.crc64(0, bytes[..88]))
   bytes.store_le64(end, crc.crc64(0, concat([bytes[..88], bytes[96..end]])))
+  if is_sealed {
+    seal = sha256.sha256(bytes[..96 + Size(bytes.load_le64(80).clamp(0, u64(end - 96)))])
+    bytes.truncate(end + 8)
+    bytes.extend(seal)
+  }
+
   bytes
+}
+
+fn in_version_2(saved: [u8]) -> List<u8> {
+  if saved.load_le64(8) == 2 { return saved }
+  var bytes = concat([saved, [0; 32]])
+  bytes.store_le64(8, 2)
+  forged(bytes, [])
 }
 
 test "bytes that don't begin with the whole mark aren't a save" {
@@ -99,6 +117,14 @@ test "a torn save is damaged, even if its bookmark ends in its own CRC" {
   expect_tears_refused(newer, older)
 }
 
+test "a save that's torn with one of version 1 is damaged, whatever their bookmarks hold" {
+  set_time_limit(120s)
+  older = samples.version_1_window_1000
+  newer = filter_with(4456).save(each(with_crc("abc"), copy "offset=3000".bytes))
+  expect_tears_refused(newer, older)
+  expect_tears_refused(older, newer)
+}
+
 type Few = Int where 0 <= it <= 30
 type Note = List<u8> where it.size <= 40
 
@@ -143,7 +169,7 @@ test "a mix of two saves is damaged, whatever their bookmarks hold" (
 }
 
 test "another version is unknown, whatever follows its number" {
-  version = each(0, 2)
+  version = each(0, 3)
   bytes = forged(sample(), [(:version, version)])
   expect_refused(bytes[..each(16, 96, 6835)], :unknown_version(u64(version)))
 }
@@ -185,13 +211,13 @@ test "a forged size is refused before its memory is taken" {
 }
 
 test "a forgery is refused, or gives a filter that fits and works" (changes: List<(Field, Int)>) {
-  bytes = forged(samples.version_1, changes.first_items(each(1, 4)))
+  bytes = forged(each(samples.version_1, samples.version_2), changes.first_items(each(1, 4)))
   var (filter, bookmark) = Filter.restore(bytes, 288) catch refusal {
     expect_refused(bytes, refusal, max_bytes: 288)
     return
   }
 
-  expect filter.bytes() <= 288 and filter.save(bookmark) == bytes
+  expect filter.bytes() <= 288 and filter.save(bookmark) == in_version_2(bytes)
   filter.add("a")
   samples.add_items(edit filter, 1, filter.window)
   expect filter.has("a")
@@ -213,8 +239,8 @@ test "a restore that's been refused stays refused" {
 
 test "a refusal to restore says what's wrong" {
   expect "{RestoreRefusal.not_a_save}" == "those bytes aren't a saved filter"
-  expect "{RestoreRefusal.unknown_version(2)}"
-    == "that save has format version 2, which this release can't read"
+  expect "{RestoreRefusal.unknown_version(3)}"
+    == "that save has format version 3, which this release can't read"
   expect "{RestoreRefusal.damaged}" == "that save is damaged"
   expect "{RestoreRefusal.needs_more_memory(6720)}" == "that save needs max_bytes of at least 6720"
 }

@@ -1,5 +1,5 @@
 import recently_seen { Filter, Restorer }
-import ./samples { add_items, filter_with, limit, restore_in_pieces }
+import ./samples { add_items, count_seen, filter_with, limit, restore_in_pieces }
 
 fn restarted(filter: Filter) -> Filter { Filter.restore(filter.save(), filter.bytes()).0 }
 
@@ -56,12 +56,28 @@ test "the longest bookmark comes back exactly" {
   expect restore_in_pieces(saved, 13, limit).1 == bookmark
 }
 
-test "a save of version 1 can still be restored" {
-  (filter, bookmark) = Filter.restore(samples.version_1, limit)
+test "a save of each version can be restored" {
+  (filter, bookmark) = Filter.restore(each(samples.version_1, samples.version_2), limit)
   expect bookmark == "offset=200".bytes
   expect filter.window == 100 and filter.bytes() == 288 and filter.age_step() == 13
   for n in 100..200 { expect filter.age("m{n}") is some(age) and age <= 199 - n }
   expect not filter.has("m0")
+}
+
+test "an earlier release's save is the filter that today's makes, and is saved in version 2" {
+  saved = samples.version_1_window_1000
+  (filter, bookmark) = if each(none, some(1), some(4096)) is some(size) {
+    restore_in_pieces(saved, size, 6720)
+  } else {
+    Filter.restore(saved, 6720)
+  }
+
+  expect bookmark == "offset=3000".bytes
+  expect count_seen(filter, 2000, 3000) == 1000 and count_seen(filter, 0, 1000) == 0
+  expect filter.save().le64(8) == 2 and filter.save() == filter_with(3000).save()
+
+  again = restarted(filter)
+  for n in 0..3100 { expect again.age("m{n}") == filter.age("m{n}") }
 }
 
 test "a crowded filter's save gives the answers that it did in the release that made it" {

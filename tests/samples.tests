@@ -10,6 +10,12 @@ pub const limit = 1_000_000
 // never write it again.
 pub const version_1: [u8] = embed "version_1.save"
 
+// The same filter and bookmark in version 2, also from a separate program. Never write it again.
+pub const version_2: [u8] = embed "version_2.save"
+
+// An earlier release wrote this for `filter_with(3000)`, with the bookmark "offset=3000".
+pub const version_1_window_1000: [u8] = embed "version_1_window_1000.save"
+
 // An earlier release wrote this, with a window of 1,000 at 0.9, the seed 7 and the items m0 to
 // m1125.
 pub const version_1_crowded: [u8] = embed "version_1_crowded.save"

@@ -4,17 +4,17 @@ import ./samples { add_items, filter_with, limit }
 test "a save has just the bytes that the format describes" {
   var filter = Filter.new(100, 0.02, limit, seed: 7)
   add_items(edit filter, 0, 200)
-  expect filter.save("offset=200") == samples.version_1
+  expect filter.save("offset=200") == samples.version_2
 
   // The program that wrote that sample gave this checksum too.
   saved = filter_with(3000).save("offset=3000")
-  expect saved.size == 6835 and saved.le64(6827) == 0xb220_79d0_feb8_af4d
+  expect saved.size == 6867 and saved.le64(6827) == 0x2351_c3fd_23d2_a9c3
 }
 
 test "pieces of any size join to the whole save" {
   filter = filter_with(3000)
   whole = filter.save("offset=3000")
-  size = each(1, 7, 8, 4096, 6834, 6835, Int.max_value())
+  size = each(1, 7, 8, 4096, 6834, 6835, 6866, 6867, Int.max_value())
   var saver = filter.saver("offset=3000"), joined = List<u8>()
   while saver.next(size) is some(piece) {
     expect piece.size == min(size, whole.size - joined.size)
@@ -36,7 +36,7 @@ test "a piece size under 1 is refused, and the save can carry on" {
 test "a bookmark is empty by default, and one over 4,096 bytes is refused" {
   filter = filter_with(10)
   expect filter.save() == filter.save("")
-  expect filter.save(List.filled(4096, u8(1))).size == 6720 + 4096 + 104
+  expect filter.save(List.filled(4096, u8(1))).size == 6720 + 4096 + 136
   expect filter.save(List.filled(4097, u8(1))) fails :bookmark_too_long
   expect filter.saver(List.filled(4097, u8(1))) fails :bookmark_too_long
 }
