@@ -132,12 +132,7 @@ pub fn storm_in_new_filter(
   claim if succeeds { identical(result.1, result.0) }
 
   var filter = Filter.new(window, error_rate, max_bytes, seed)
-  spec made = filter
-  for (call, other) in earlier {
-    invariant filter.has_same_shape(made)
-
-    make_call(edit filter, call, other)
-  }
+  for (call, other) in earlier { make_call(edit filter, call, other) }
 
   storm(filter, item, repeats)
 }

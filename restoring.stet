@@ -122,7 +122,6 @@ pub fn Restorer.finish(take self) -> (Filter, List<u8>) fails RestoreRefusal {
       }
     }
   } by {
-    save_has_its_parts(filter, bookmark, @given)
     if @stage is :in_body(body) {
       save_format.only_one_header(
         body.header,

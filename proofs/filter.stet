@@ -60,18 +60,7 @@ internal proof fn same_latest_same_answer(a: Filter, b: Filter, item: [u8]) {
   require a.is_in_step_with(b) and a.has_same_latest(b, a.forgotten_after())
   claim a.age(item) == b.age(item)
 
-  prove a.latest == b.latest
-
   ring.same_latest_same_run(a.ring, b.ring, a.restored, a.latest, a.hash(item))
-}
-
-proof fn save_has_its_parts(filter: Filter, bookmark: [u8], bytes: [u8]) {
-  require filter.is_saved_as(bytes, bookmark)
-
-  spec header = filter.header(version_in(bytes), bookmark.size)
-  claim header.begins(bytes) and bytes.size == header.save_size()
-  claim header.describes(bookmark, filter.ring.words)
-  claim bytes[save_format.header_size..] == header.body(bookmark, filter.ring.words)
 }
 
 // Whether the two differ only in the histories that proofs keep.
@@ -121,6 +110,5 @@ internal proof fn save_has_right_checksums(filter: Filter, bookmark: [u8], bytes
   header = filter.header(version_in(bytes), bookmark.size)
   covered = bookmark + bytes_of(filter.ring.words)
   save_format.header_is_its_fields(header, bytes)
-  prove save_format.front_of(bytes) == header.encoded() + bookmark
   save_format.load_is_word(bytes, header.ring_end(), crc.crc64_of(header.checksum(), covered))
 }

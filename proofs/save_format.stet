@@ -22,10 +22,6 @@ proof fn loads_are_words(bytes: [u8], words: [u64]) {
   require bytes.size >= 8 * words.size
   claim (bytes[..8 * words.size] == bytes_of(words))
     == every at in 0..words.size { bytes.load_le64(8 * at) == words[at] }
-
-  if every at in 0..words.size { bytes.load_le64(8 * at) == words[at] } {
-    prove every k in 0..8 * words.size { bytes[k] == byte_at(words, k) }
-  }
 }
 
 pub proof fn header_is_its_fields(header: Header, bytes: [u8]) {
@@ -92,7 +88,5 @@ pub proof fn checksums_show_change(bytes: [u8], at: Int, byte: u8) {
     crc.crc64_shows_change(0, bytes[..88], at, byte)
   } else if header_size <= at < end {
     crc.crc64_shows_change(bytes.load_le64(88), bytes[header_size..end], at - header_size, byte)
-  } else if at >= end {
-    prove front_of(bytes.with_item_at(at, byte)) == front_of(bytes)
   }
 }
