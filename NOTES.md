@@ -4,7 +4,8 @@
 - **Is `error_rate()` one of the answers that an earlier release's save has to keep?** We take those
   to be the answers of `has`, `age` and `check_and_add`. The rate is worked out from the ring, by
   today's bound, so that it's true for every consumer. It can be over the target that the save was
-  made for: by about a part in a million at 1e-6, by 8% at 0.1, and it's usually 1 at 0.5 or more.
+  made for: by about a part in a million at 1e-6, by about 8% at 0.1, and it's usually 1 at 0.5 or
+  more.
 
 ## Rules that must always hold
 1. If I added an item within the window, I'm told that it was seen.
@@ -51,15 +52,16 @@
 - Given room, a filter takes up to a quarter more than the least memory, since that makes lookups
   faster. With a tighter limit it's smaller and slower, and keeps the rules above. But its step is
   smaller, and so is the storm of several messages that it rides out.
-- The least memory is that of the smallest ring whose step is at most an eighth of the window
-  (rounded up), with at most 4,096 steps in a window and 80 slices in a run, that isn't crowded. So a tiny window can
-  need more than a larger one: at 0.5, a window of 8 needs 72 bytes, and one of 9 needs 48.
+- The least memory is that of the smallest ring that meets the bound and isn't crowded, whose step is
+  at most an eighth of the window (rounded up), with at most 4,096 steps in a window and 80 slices in
+  a run. So a tiny window can need more than a larger one: at 0.5, a window of 8 needs 72 bytes, and
+  one of 9 needs 48.
 - The error rate is a mean over hashes. Small slices fill unevenly, so at a given moment the rate
   can be over the target: by about a fifth for a window of 100 at 0.01.
 - Hashes have 64 bits, so an error rate near or under `window` / 2^64 is `:out_of_reach`. So is a
   ring of over 256 TiB.
 - Fuller slices make ages rougher. At a target of 0.1 or under, about nine ages in ten in the window
-  are within three steps, or more. At 0.99, it's under six in ten. For items that are fading out, it
+  are within three steps, or more. At 0.99, it's about eight in ten. For items that are fading out, it
   can be under half, even at 0.1.
 - The same settings, seed and items always give the same answers.
 - A piece size under 1 is refused, and the save can carry on afterward. An empty piece is accepted

@@ -220,7 +220,8 @@ these. Each prints as a readable message.
 
 ### Moving to new settings
 A filter can't be resized, since it doesn't hold its items. So while seen.save exists, the consumer
-above keeps the saved settings, and says so on each run. To move to new ones:
+above keeps the saved settings. If their window isn't the one that's asked for, or their error rate
+is worse, it says so on each run. To move to new ones:
 
 1. Restore the save just for its bookmark, and make a new filter with `Filter.new`.
 2. If you can still read the messages before the bookmark, `add` the last `window` of them to the new
@@ -237,11 +238,11 @@ with, however often they're saved again. To be rid of the first two faults here,
 
 - **If you add only the messages that weren't seen, they can miss their target.** At 0.1 the rate
   reaches 0.103, and at 0.9 the filter can end up skipping everything. Their `error_rate()` allows
-  for that, so it can be higher than it was: by 8% at 0.1, and it's usually 1 at 0.5 or more.
+  for that, so it can be higher than it was: by about 8% at 0.1, and it's usually 1 at 0.5 or more.
 - **At a target over 0.7, repeats of age 0 can count.** One message's storm may cost up to an
   `age_step()` more, and a storm of two can push all the others out.
-- **A mix of two saves of version 1 can be accepted,** if the bookmarks end in their own CRC. Saving
-  the filter again writes version 2, which rules that out, and which earlier releases can't read.
+- **A mix of two saves of version 1 can be accepted,** as when the bookmarks end in their own CRC.
+  Saving the filter again writes version 2, which rules that out, and which earlier releases can't read.
 
 ### The format
 A save is 136 bytes larger than `bytes()` plus the bookmark. Each number is unsigned, 64 bits and
@@ -290,8 +291,8 @@ of the slice's number x × `words` / 2^64, rounded down.
   6e-17 for a window of 1,000, 6e-14 for a million, and 6e-12 for 100 million. A lower one is
   `:out_of_reach`.
 - **Whether settings fit is judged by the package's own bound on the error rate.** So a ring that
-  would only fit by exact chances may be refused. The bound is within 1% of them at a target of 0.01
-  or under, and further off at looser ones.
+  would only fit by exact chances may be refused. The bound is within about 1% of them at a target of
+  0.01 or under, and further off at looser ones.
 - **The least memory makes a filter several times slower, and its fading sharper.** Given room, a
   window of a million at 1e-6 takes 6.6 MB, and an item fades over 470,000 adds. In the least, which
   is 5.3 MB, lookups take three to six times as long, and an item fades over 63,000.
@@ -367,8 +368,8 @@ other rule is left to a check at run time.
   windows and storms, at targets from 1e-9 to just under 1.
 - **That replays are skipped with the window that "Choosing a window" advises.** That's tried on
   drawn sizes and orders, by each way of adding.
-- **That new items go on pushing old ones out,** for each of those consumers, even at the loosest
-  targets.
+- **That new items go on pushing old ones out,** whether you add every item or only the unseen ones,
+  even at the loosest targets.
 - **That settings which can fit are accepted.** The proofs would allow any of them to be called out
   of reach, or to be told that they need far more memory than they do. The least size is compared
   with a search of every ring that isn't crowded, on drawn windows up to 3,000, and at 20,000.
