@@ -106,6 +106,16 @@ test "a storm of up to a step of older messages in turn costs less than two adds
   expect filter.age("m0") is some(age) and plain.age("m0") is some(most) and age <= most
 }
 
+test "a storm of a step of messages is ridden out, but a larger one pushes the others out" {
+  (size, still_seen) = each((26, 500), (30, 0))
+  var filter = filter_given(500)
+  for _ in 0..100 {
+    for n in 0..size { _ = filter.check_and_add("s{n}") }
+  }
+
+  expect count_seen(filter, 0, 500) == still_seen
+}
+
 type LargerWindow = Int where 1 <= it <= 1500
 
 test "at every target, a storm of up to a step of messages costs less than two adds each" (

@@ -174,6 +174,21 @@ test "another version is unknown, whatever follows its number" {
   expect_refused(bytes[..each(16, 96, 6835)], :unknown_version(u64(version)))
 }
 
+test "a change from one known version to the other is damage" {
+  var bytes = sample()
+  bytes[Field.version.at] = if bytes[Field.version.at] == 2 { 1 } else { 2 }
+  expect Filter.restore(bytes, limit) fails :damaged
+  expect restore_in_pieces(bytes, 1, limit) fails :damaged
+}
+
+test "a save that's too large, and is damaged after its header, needs more memory" {
+  var bytes = sample()
+  bytes[bytes.size - 1] ^= 1
+  (max_bytes, refusal) = each((6720, RestoreRefusal.damaged), (6719, :needs_more_memory(6720)))
+  expect Filter.restore(bytes, max_bytes) fails refusal
+  expect restore_in_pieces(bytes, 1, max_bytes) fails refusal
+}
+
 // The sample has a run of 17, 39 spare slices, a step of 26 and slices of 15 words.
 test "figures that contradict each other are damage, even with the right checksums" {
   saved = sample()

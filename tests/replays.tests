@@ -22,6 +22,17 @@ test "a consumer that only adds what it handles skips a replay of its whole wind
   expect count_seen(filter, 2000, 3000) == 1000
 }
 
+test "a consumer that only adds what it handles lets a message that keeps coming fade out" {
+  var filter = filter_with(0), handled_after = List<Int>()
+  expect not deliver(edit filter, :add_unseen, "a0")
+  for n in 0..3000 {
+    _ = deliver(edit filter, :add_unseen, "m{n}")
+    if not deliver(edit filter, :add_unseen, "a0") { handled_after.push(n) }
+  }
+
+  expect handled_after == [1039, 2078]
+}
+
 type Count = Int where 1 <= it <= 300
 type Past = Int where 0 <= it <= 700
 

@@ -91,6 +91,15 @@ test "a crowded filter's save gives the answers that it did in the release that 
   expect seen == 2276 and ages == 475_629
 }
 
+test "an earlier release's save reports its error rate by today's bound" {
+  crowded = Filter.restore(samples.version_1_crowded, limit).0
+  expect crowded.bytes() == 520 and crowded.age_step() == 125 and crowded.error_rate() == 1.0
+
+  usual = Filter.restore(samples.version_1_window_1000, limit).0
+  expect usual.error_rate() == filter_with(0).error_rate()
+  expect usual.error_rate() == 8.00065461198064e-7
+}
+
 type Window = Int where 1 <= it <= 40
 type Item = u8 where it < 30
 type PieceSize = Int where 1 <= it <= 120

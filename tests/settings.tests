@@ -1,0 +1,27 @@
+// What a new filter makes of its window, its target and its limit.
+
+import recently_seen { Filter, Refusal }
+import ./samples { limit }
+
+test "a tighter limit gives a smaller filter with a smaller step" {
+  (max_bytes, bytes, step) = each((6000, 5952, 14), (5400, 5400, 5))
+  filter = Filter.new(1000, 1e-6, max_bytes, seed: 7)
+  expect filter.bytes() == bytes and filter.age_step() == step
+  expect Filter.new(1000, 1e-6, 5399, seed: 7) fails :needs_more_memory(5400)
+}
+
+test "a tiny window can need more memory than a larger one" {
+  expect Filter.new(8, 0.5, 0, seed: 7) fails :needs_more_memory(72)
+  expect Filter.new(9, 0.5, 0, seed: 7) fails :needs_more_memory(48)
+}
+
+fn reason_for_refusing(window: Int, target: F64) -> Text {
+  _ = Filter.new(window, target, limit, seed: 7) catch Refusal(refusal) { return "{refusal}" }
+  panic("it was accepted")
+}
+
+test reason_for_refusing {
+  0, 2.0      => "the window has to be at least 1"
+  1000, 1.0   => "the error rate has to be above 0 and below 1"
+  1000, 1e-17 => "no amount of memory gives that error rate over that window"
+}
