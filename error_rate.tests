@@ -1,5 +1,6 @@
 import ./sizing
-import ./tests/chances
+import ./tests/helpers/chances
+import ./tests/helpers/filters { Memory, max_bytes_for }
 
 // Adds up the chance of every pattern of agreeing slices that has a run in it.
 fn exact_chance(shape: Shape) -> F64 {
@@ -64,21 +65,18 @@ test "the bound is never under the exact chance on a long ring, or on huge slice
   expect at_fullest(shape) >= exact_chance_by_streaks(shape) * (1.0 - 1e-9)
 }
 
-fn tightest_shape(window: Int, target: F64) -> Shape {
-  sizing.choose_shape(window, target, 0) catch :needs_more_memory(least) {
-    sizing.choose_shape(window, target, least)
-  }
+fn chosen_shape(window: Int, target: F64, memory: Memory) -> Shape {
+  sizing.choose_shape(window, target, max_bytes_for(window, target, memory))
 }
 
 test "a chosen ring's exact chance meets the target, and the bound is close to it" {
   window = each(1, 100, 1_000_000, 100_000_000)
   target = each(0.01, 1e-6, 1e-9)
-  for shape in [tightest_shape(window, target), sizing.choose_shape(window, target, 1 << 40)] {
-    same_hash = F64((shape.run + shape.spare) * shape.generation) * F64(2).powi(-64)
-    exact = exact_chance_by_streaks(shape) + same_hash
-    expect exact <= target
-    expect exact * (1.0 - 1e-9) <= at_fullest(shape) <= exact * 1.01
-  }
+  shape = chosen_shape(window, target, each(Memory.all))
+  same_hash = F64((shape.run + shape.spare) * shape.generation) * F64(2).powi(-64)
+  exact = exact_chance_by_streaks(shape) + same_hash
+  expect exact <= target
+  expect exact * (1.0 - 1e-9) <= at_fullest(shape) <= exact * 1.01
 }
 
 test "the largest slices still leave the chance that two items have the same hash" {
@@ -136,9 +134,8 @@ fn generation_with_free_matches(shape: Shape) -> F64 {
 test "the bound allows for mistaken matches that don't count" {
   window = each(33, 105, 417, 505, 1000, 100_000)
   target = each(1e-6, 1e-3, 0.01, 0.1, 0.38, 0.7, 0.75, 0.87, 0.99)
-  for shape in [tightest_shape(window, target), sizing.choose_shape(window, target, 1 << 40)] {
-    exact = exact_chance_with(shape, generation_with_free_matches(shape))
-    expect not is_crowded(shape)
-    expect exact <= at_fullest(shape)
-  }
+  shape = chosen_shape(window, target, each(Memory.all))
+  exact = exact_chance_with(shape, generation_with_free_matches(shape))
+  expect not is_crowded(shape)
+  expect exact <= at_fullest(shape)
 }

@@ -1,26 +1,7 @@
-const plenty = 1 << 30
-
-fn id(n: Int) -> [u8; 8] { u64(n).le_bytes() }
-
-// The least memory gives the longest rings and the fullest slices.
-fn tightest(window: Int, target: F64) -> Filter {
-  Filter.new(window, target, 0) catch :needs_more_memory(least) {
-    Filter.new(window, target, least)
-  }
-}
-
-fn add_ids(edit filter: Filter, from: Int, count: Int) {
-  for n in from..from + count { filter.add(id(n)) }
-}
-
-fn count_seen(filter: Filter, from: Int, count: Int) -> Int {
-  var seen = 0
-  for n in from..from + count { seen += Int(filter.has(id(n))) }
-  seen
-}
+import ./tests/helpers/filters { Memory, add_items, count_seen, new_filter }
 
 test "an item is seen once it's added, and asking doesn't add it" {
-  var filter = Filter.new(100, 1e-6, plenty)
+  var filter = new_filter(100, 1e-6)
   item = each("", "order-17", "naïve", "x".repeat(5000))
   expect not filter.has(item) and not filter.has(item)
   filter.add(item)
@@ -28,7 +9,7 @@ test "an item is seen once it's added, and asking doesn't add it" {
 }
 
 test "an item that differs in one bit, wherever it is, is a new item" {
-  var filter = Filter.new(100, 1e-12, plenty)
+  var filter = new_filter(100, 1e-12)
   size = each(1, 8, 17, 32, 33, 100, 300, 70_000)
   var item = List.filled(size, u8('a'))
   filter.add(item)
@@ -47,7 +28,7 @@ test "an item that differs in one bit, wherever it is, is a new item" {
 }
 
 test "an item that's only padded, cut short or reordered is a new item" {
-  var filter = Filter.new(100, 1e-12, plenty)
+  var filter = new_filter(100, 1e-12)
   filter.add("order-12")
   other = each("order-12\0", "\0order-12", "order-12 ", " order-12", "order-1", "order-21", "")
   expect not filter.has(other)
@@ -56,7 +37,7 @@ test "an item that's only padded, cut short or reordered is a new item" {
 test "ids that share a long prefix or suffix are mistaken no more often than the target" {
   shared = "tenants/4f1c2a9e-77b0-4c55-9d1e-0a6b3c8d2e71/topics/orders/partitions/0007/"
   (prefix, suffix) = each((shared, ""), ("", shared), (shared, shared))
-  var filter = Filter.new(1000, 0.01, plenty), mistakes = 0
+  var filter = new_filter(1000, 0.01), mistakes = 0
   for n in 0..30_000 {
     item = "{prefix}{n}{suffix}"
     mistakes += Int(filter.has(item))
@@ -68,47 +49,47 @@ test "ids that share a long prefix or suffix are mistaken no more often than the
 
 // The error rate counts on all 64 bits. These values are the reference implementation's.
 test "an item's hash is the whole of its XXH64" {
-  filter = Filter.new(1, 0.5, plenty)
+  filter = new_filter(1, 0.5)
   expect filter.hash("") == 0xef46_db37_51d8_e999
   expect filter.hash("abc") == 0x44bc_2cf5_ad77_0999
   expect filter.hash("Nobody inspects the spammish repetition") == 0xfbce_a83c_8a37_8bf1
-  expect Filter.new(1, 0.5, plenty, seed: 2_654_435_761).hash("") == 0xac75_fda2_929b_17ef
+  expect new_filter(1, 0.5, seed: 2_654_435_761).hash("") == 0xac75_fda2_929b_17ef
 }
 
 test "the whole window is seen after every add" {
   window = each(1, 2, 7, 8, 9, 64, 100)
-  var filter = Filter.new(window, each(0.5, 1e-6), plenty)
+  var filter = new_filter(window, each(0.5, 1e-6))
   for n in 0..3 * filter.forgotten_after() {
-    filter.add(id(n))
+    filter.add("m{n}")
     held = min(n + 1, window)
-    expect count_seen(filter, n + 1 - held, held) == held
+    expect count_seen(filter, n + 1 - held, n + 1) == held
   }
 }
 
 test "adding an item again gives it a whole window, however old it had grown" {
-  var filter = Filter.new(32, 1e-6, plenty)
-  add_ids(edit filter, 0, each(0..4))
+  var filter = new_filter(32, 1e-6)
+  add_items(edit filter, 0, each(0..4))
   filter.add("again")
-  add_ids(edit filter, 100, each(0..filter.forgotten_after()))
+  add_items(edit filter, 100, 100 + each(0..filter.forgotten_after()))
   filter.add("again")
   for n in 0..31 {
-    filter.add(id(1000 + n))
+    filter.add("m{1000 + n}")
     expect filter.has("again")
   }
 }
 
 test "a flood of one item doesn't push another out early" {
-  var filter = Filter.new(50, 1e-3, plenty)
+  var filter = new_filter(50, 1e-3)
   filter.add("quiet")
   for _ in 0..49 { filter.add("noisy") }
   expect filter.has("quiet")
 }
 
 test "nothing is left of an item once it's forgotten" {
-  var first = Filter.new(40, 0.01, plenty), second = Filter.new(40, 0.01, plenty)
+  var first = new_filter(40, 0.01), second = new_filter(40, 0.01)
   past = each(1..=11)
-  add_ids(edit first, 0, past)
-  add_ids(edit second, 500, past)
+  add_items(edit first, 0, past)
+  add_items(edit second, 500, 500 + past)
   for n in 0..first.forgotten_after() {
     first.add("steady {n % 2}")
     second.add("steady {n % 2}")
@@ -118,34 +99,32 @@ test "nothing is left of an item once it's forgotten" {
 }
 
 test "items fade gradually once they leave the window" {
-  var filter = Filter.new(8000, 0.01, plenty)
-  add_ids(edit filter, 0, 30_000)
+  var filter = new_filter(8000, 0.01)
+  add_items(edit filter, 0, 30_000)
 
-  // These are the three thousands that left the window last, and a thousand that's forgotten.
-  seen = [1, 2, 3].map(older => count_seen(filter, 22_000 - 1000 * (older + 1), 1000))
+  // These are three thousands that have left the window, and a thousand that's forgotten.
+  seen = [21_000, 20_000, 19_000].map(to => count_seen(filter, to - 1000, to))
   expect 700 > seen[0] > seen[1] > seen[2] > 20
-  expect count_seen(filter, 30_000 - filter.forgotten_after() - 1000, 1000) <= 20
+  forgotten = 30_000 - filter.forgotten_after()
+  expect count_seen(filter, forgotten - 1000, forgotten) <= 20
 }
 
 test "items fade a step at a time, at strict targets and in the least memory too" {
   target = each(0.1, 1e-3, 1e-9)
-  var filter = if each(false, true) {
-    tightest(8000, target)
-  } else {
-    Filter.new(8000, target, plenty)
-  }
+  var filter = new_filter(8000, target, each(Memory.all))
 
   step = filter.age_step()
   var added = filter.forgotten_after(), seen = [0; 4]
-  add_ids(edit filter, 0, added)
+  add_items(edit filter, 0, added)
 
   // seen[0] counts the oldest step of items whose runs are whole, and the rest are those before it.
   rounds = 5000.ceil_div(step)
   for _ in 0..rounds {
-    add_ids(edit filter, added, step)
+    add_items(edit filter, added, added + step)
     added += step
     for older in 0..4 {
-      seen[older] += count_seen(filter, added - (8000.ceil_div(step) + 1 + older) * step, step)
+      to = added - (8000.ceil_div(step) + older) * step
+      seen[older] += count_seen(filter, to - step, to)
     }
   }
 
@@ -158,15 +137,16 @@ test "items fade a step at a time, at strict targets and in the least memory too
 test "at its fullest, it mistakes new items about as often as it says, and within the target" {
   set_time_limit(120s)
   target = each(0.1, 0.01, 0.002)
-  var filter = Filter.new(each(64, 4096), target, plenty)
+  var filter = new_filter(each(64, 4096), target)
   expect filter.error_rate() <= target
 
   // Small slices fill unevenly, so this samples the ends of many generations.
-  add_ids(edit filter, 0, filter.forgotten_after())
+  add_items(edit filter, 0, filter.forgotten_after())
   var mistakes = 0
   for round in 1..=200 {
-    add_ids(edit filter, round << 20, filter.ring.shape.generation)
-    mistakes += count_seen(filter, (1 << 40) + round * 1000, 1000)
+    (added, new) = (round << 20, (1 << 40) + round * 1000)
+    add_items(edit filter, added, added + filter.age_step())
+    mistakes += count_seen(filter, new, new + 1000)
   }
 
   // The mean is at least 200, so a fifth of it is about three standard deviations or more.
@@ -175,12 +155,12 @@ test "at its fullest, it mistakes new items about as often as it says, and withi
 }
 
 test "filters with different seeds make different mistakes" {
-  var first = Filter.new(1000, 0.05, plenty, seed: 1), second = Filter.new(1000, 0.05, plenty, 2)
-  add_ids(edit first, 0, 3000)
-  add_ids(edit second, 0, 3000)
-  mistaken = List.filled_by(10_000, n => 5000 + n).filter(n => first.has(id(n)))
+  var first = new_filter(1000, 0.05, seed: 1), second = new_filter(1000, 0.05, seed: 2)
+  add_items(edit first, 0, 3000)
+  add_items(edit second, 0, 3000)
+  mistaken = List.filled_by(10_000, n => 5000 + n).filter(n => first.has("m{n}"))
   expect mistaken.size > 200
-  expect mistaken.count(n => second.has(id(n))) < mistaken.size / 8
+  expect mistaken.count(n => second.has("m{n}")) < mistaken.size / 8
 }
 
 test "a filter that can't fit is refused, and is told what it needs" {
@@ -205,18 +185,14 @@ test "an age counts the adds since the item's latest one" {
 
 test "ages are never too high, and are usually within three steps" {
   target = each(0.1, 1e-3, 1e-9)
-  var filter = if each(false, true) {
-    tightest(4000, target)
-  } else {
-    Filter.new(4000, target, plenty)
-  }
+  var filter = new_filter(4000, target, each(Memory.all))
 
   added = each(4000, 12_345)
-  add_ids(edit filter, 0, added)
+  add_items(edit filter, 0, added)
 
   var close = 0
   for true_age in 0..4000 {
-    age = filter.age(id(added - 1 - true_age)) else panic("it's in the window")
+    age = filter.age("m{added - 1 - true_age}") else panic("it's in the window")
     expect age <= true_age
     close += Int(true_age - age < 3 * filter.age_step())
   }
@@ -228,7 +204,7 @@ type Window = Int where 1 <= it <= 40
 type Item = u8 where it < 30
 
 test "it keeps its promises on a stream with repeats" (window: Window, stream: List<Item>) {
-  var filter = Filter.new(window, each(0.3, 1e-4), plenty), latest = Map<Item, Int>()
+  var filter = new_filter(window, each(0.3, 1e-4)), latest = Map<Item, Int>()
   for now, item in stream {
     filter.add([item])
     latest[item] = now

@@ -1,13 +1,6 @@
+import ./tests/helpers/filters { least_bytes }
+
 const no_limit = Int.max_value()
-
-fn least_bytes(window: Int, target: F64) -> Int {
-  _ = choose_shape(window, target, 0) catch Refusal(refusal) {
-    :needs_more_memory(bytes) = refusal else panic("it was refused for another reason")
-    return bytes
-  }
-
-  panic("it fitted in no memory at all")
-}
 
 test "a shape covers the window and meets the target, right down to the least memory" {
   window = each(1, 2, 3, 100, 4097, 1_000_003, 5_000_000_000)

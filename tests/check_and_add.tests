@@ -1,6 +1,7 @@
 import random
 import recently_seen { Filter }
-import ./samples { Memory, add_items, count_seen, earlier_filter, filter_with, limit, new_filter }
+import ./helpers/filters { Memory, add_items, count_seen, filter_with, limit, new_filter }
+import ./helpers/saves { earlier_filter }
 
 fn give_new_items(edit filter: Filter, from: Int, to: Int) {
   for n in from..to { expect not filter.check_and_add("m{n}") }

@@ -2,7 +2,8 @@ import crc
 import recently_seen { Filter, RestoreRefusal, Restorer }
 import sha256
 import xxh
-import ./samples { filter_with, limit, restore_in_pieces }
+import ./helpers/filters { add_items, filter_with, limit }
+import ./helpers/saves { restore_in_pieces }
 
 // These are the places that README.md gives.
 table Field     | at: Int {
@@ -20,7 +21,7 @@ table Field     | at: Int {
 
 // Each test that uses this runs on both versions.
 fn sample() -> List<u8> {
-  each(filter_with(3000).save("offset=3000"), copy samples.version_1_window_1000)
+  each(filter_with(3000).save("offset=3000"), copy saves.version_1_window_1000)
 }
 
 fn expect_refused(bytes: [u8], refusal: RestoreRefusal, max_bytes: Int = limit) {
@@ -119,7 +120,7 @@ test "a torn save is damaged, even if its bookmark ends in its own CRC" {
 
 test "a save that's torn with one of version 1 is damaged, whatever their bookmarks hold" {
   set_time_limit(120s)
-  older = samples.version_1_window_1000
+  older = saves.version_1_window_1000
   newer = filter_with(4456).save(each(with_crc("abc"), copy "offset=3000".bytes))
   expect_tears_refused(newer, older)
   expect_tears_refused(older, newer)
@@ -152,11 +153,11 @@ test "a mix of two saves is damaged, whatever their bookmarks hold" (
   seed: u64,
 ) {
   var filter = Filter.new(8, 0.01, limit, seed), later_note = notes.1
-  samples.add_items(edit filter, 0, adds.0)
+  add_items(edit filter, 0, adds.0)
   older = save_with(filter, notes.0, ending)
 
   // The headers are the same after a whole lap, if the bookmarks have one size.
-  samples.add_items(edit filter, 100, 100 + each(adds.1, filter.forgotten_after()))
+  add_items(edit filter, 100, 100 + each(adds.1, filter.forgotten_after()))
   if each(false, true) {
     later_note.grow_to(notes.0.size, 1)
     later_note.truncate(notes.0.size)
@@ -226,7 +227,7 @@ test "a forged size is refused before its memory is taken" {
 }
 
 test "a forgery is refused, or gives a filter that fits and works" (changes: List<(Field, Int)>) {
-  bytes = forged(each(samples.version_1, samples.version_2), changes.first_items(each(1, 4)))
+  bytes = forged(each(saves.version_1, saves.version_2), changes.first_items(each(1, 4)))
   var (filter, bookmark) = Filter.restore(bytes, 288) catch refusal {
     expect_refused(bytes, refusal, max_bytes: 288)
     return
@@ -234,7 +235,7 @@ test "a forgery is refused, or gives a filter that fits and works" (changes: Lis
 
   expect filter.bytes() <= 288 and filter.save(bookmark) == in_version_2(bytes)
   filter.add("a")
-  samples.add_items(edit filter, 1, filter.window)
+  add_items(edit filter, 1, filter.window)
   expect filter.has("a")
 }
 

@@ -1,8 +1,9 @@
 // The error rate and forgetting, for consumers that leave some of their messages out.
 
 import recently_seen { Filter }
-import ./chances
-import ./samples { Consumer, Memory, deliver, limit, new_filter }
+import ./helpers/chances
+import ./helpers/consumers { Consumer, deliver }
+import ./helpers/filters { Memory, limit, new_filter }
 
 test "at the loosest targets, adding only what wasn't seen meets the target, and never stops" {
   set_time_limit(120s)

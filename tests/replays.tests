@@ -2,7 +2,8 @@
 
 import random
 import recently_seen { Filter }
-import ./samples { Consumer, count_seen, deliver, filter_with, limit }
+import ./helpers/consumers { Consumer, deliver }
+import ./helpers/filters { count_seen, filter_with, limit }
 
 // m2000 to m2999, as four partitions one after another.
 fn replay() -> List<Text> { List.filled_by(1000, n => "m{2000 + n % 250 * 4 + n / 250}") }

@@ -1,5 +1,6 @@
 import recently_seen { Filter, Restorer }
-import ./samples { add_items, count_seen, filter_with, limit, restore_in_pieces }
+import ./helpers/filters { add_items, count_seen, filter_with, limit }
+import ./helpers/saves { restore_in_pieces }
 
 fn restarted(filter: Filter) -> Filter { Filter.restore(filter.save(), filter.bytes()).0 }
 
@@ -57,7 +58,7 @@ test "the longest bookmark comes back exactly" {
 }
 
 test "a save of each version can be restored" {
-  (filter, bookmark) = Filter.restore(each(samples.version_1, samples.version_2), limit)
+  (filter, bookmark) = Filter.restore(each(saves.version_1, saves.version_2), limit)
   expect bookmark == "offset=200".bytes
   expect filter.window == 100 and filter.bytes() == 288 and filter.age_step() == 13
   for n in 100..200 { expect filter.age("m{n}") is some(age) and age <= 199 - n }
@@ -65,7 +66,7 @@ test "a save of each version can be restored" {
 }
 
 test "an earlier release's save is the filter that today's makes, and is saved in version 2" {
-  saved = samples.version_1_window_1000
+  saved = saves.version_1_window_1000
   (filter, bookmark) = if each(none, some(1), some(4096)) is some(size) {
     restore_in_pieces(saved, size, 6720)
   } else {
@@ -81,7 +82,7 @@ test "an earlier release's save is the filter that today's makes, and is saved i
 }
 
 test "a crowded filter's save gives the answers that it did in the release that made it" {
-  var filter = Filter.restore(samples.version_1_crowded, 520).0, seen = 0, ages = 0
+  var filter = Filter.restore(saves.version_1_crowded, 520).0, seen = 0, ages = 0
   if each(false, true) { filter = restarted(filter) }
   for n in 0..3000 {
     seen += Int(filter.check_and_add("m{1000 + n / 3}"))
@@ -92,10 +93,10 @@ test "a crowded filter's save gives the answers that it did in the release that 
 }
 
 test "an earlier release's save reports its error rate by today's bound" {
-  crowded = Filter.restore(samples.version_1_crowded, limit).0
+  crowded = Filter.restore(saves.version_1_crowded, limit).0
   expect crowded.bytes() == 520 and crowded.age_step() == 125 and crowded.error_rate() == 1.0
 
-  usual = Filter.restore(samples.version_1_window_1000, limit).0
+  usual = Filter.restore(saves.version_1_window_1000, limit).0
   expect usual.error_rate() == filter_with(0).error_rate()
   expect usual.error_rate() == 8.00065461198064e-7
 }

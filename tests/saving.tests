@@ -1,10 +1,11 @@
 import recently_seen { Filter, SaveRefusal }
-import ./samples { add_items, filter_with, limit }
+import ./helpers/filters { add_items, filter_with, limit }
+import ./helpers/saves
 
 test "a save has just the bytes that the format describes" {
   var filter = Filter.new(100, 0.02, limit, seed: 7)
   add_items(edit filter, 0, 200)
-  expect filter.save("offset=200") == samples.version_2
+  expect filter.save("offset=200") == saves.version_2
 
   // The program that wrote that sample gave this checksum too.
   saved = filter_with(3000).save("offset=3000")

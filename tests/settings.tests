@@ -1,7 +1,7 @@
 // What a new filter makes of its window, its target and its limit.
 
 import recently_seen { Filter, Refusal }
-import ./samples { limit }
+import ./helpers/filters { limit }
 
 test "a tighter limit gives a smaller filter with a smaller step" {
   (max_bytes, bytes, step) = each((6000, 5952, 14), (5400, 5400, 5))

@@ -1,0 +1,38 @@
+// The sample saves, and the helpers of the tests that read or make a save.
+
+import crc
+import recently_seen { Filter, Restorer }
+import ./filters { limit }
+
+// A separate program wrote this from the format's description. It has a window of 100 at 0.02, the
+// seed 7, the items m0 to m199, and the bookmark "offset=200". Every release has to read it, so
+// never write it again.
+pub const version_1: [u8] = embed "../version_1.save"
+
+// The same filter and bookmark in version 2, also from a separate program. Never write it again.
+pub const version_2: [u8] = embed "../version_2.save"
+
+// An earlier release wrote this for `filter_with(3000)`, with the bookmark "offset=3000".
+pub const version_1_window_1000: [u8] = embed "../version_1_window_1000.save"
+
+// An earlier release wrote this, with a window of 1,000 at 0.9, the seed 7 and the items m0 to
+// m1125.
+pub const version_1_crowded: [u8] = embed "../version_1_crowded.save"
+
+// Restores an empty filter with a ring of 8 spare slices, as earlier releases chose at loose
+// targets.
+pub fn earlier_filter(window: u64, run: u64, slice_words: u64) -> Filter {
+  var saved = copy "RSFILTER".bytes
+  for field in [1, window, 0, run, 8, window / 8, slice_words, 0, 0, 0] { saved.put_le64(field) }
+  header_checksum = crc.crc64(0, saved)
+  saved.put_le64(header_checksum)
+  saved.grow_by(8 * (Int(run) + 8) * Int(slice_words), 0)
+  saved.put_le64(crc.crc64(header_checksum, saved[96..]))
+  Filter.restore(saved, limit).0
+}
+
+pub fn restore_in_pieces(saved: [u8], size: Int, max_bytes: Int) -> (Filter, List<u8>) {
+  var restorer = Restorer.new(max_bytes)
+  for piece in saved.chunks(size) { restorer.add(piece) }
+  restorer.finish()
+}
