@@ -1,40 +1,27 @@
 // Counts a full filter's mistakes at targets too small for a test to reach, both with room to spare
 // and in the least memory, which gives the longest rings.
 
-import recently_seen { Filter }
+import /tests/helpers/filters { Memory, new_filter }
+import /tests/helpers/scripts { check, id }
 
-data Case { window: Int, target: F64, is_tight: Bool, lookups: Int }
+data Case { window: Int, target: F64, memory: Memory, lookups: Int }
 
-// A lookup on a long ring is slow, so the tight cases have fewer. These expect about 20, 10, 40 and
-// 1,000 mistakes, and the last expects none.
+// A lookup on a long ring is slow, so the least memory gets fewer. These expect about 20, 10, 40
+// and 1,000 mistakes, and the last expects none.
 const cases = [
-  Case { window: 1_000_000, target: 1e-6, is_tight: false, lookups: 20_000_000 },
-  Case { window: 1_000_000, target: 1e-6, is_tight: true, lookups: 10_000_000 },
-  Case { window: 4000, target: 1e-5, is_tight: true, lookups: 4_000_000 },
-  Case { window: 100_000, target: 1e-3, is_tight: true, lookups: 1_000_000 },
-  Case { window: 1_000_000, target: 1e-12, is_tight: false, lookups: 2_000_000 },
+  Case { window: 1_000_000, target: 1e-6, memory: :plenty, lookups: 20_000_000 },
+  Case { window: 1_000_000, target: 1e-6, memory: :least, lookups: 10_000_000 },
+  Case { window: 4000, target: 1e-5, memory: :least, lookups: 4_000_000 },
+  Case { window: 100_000, target: 1e-3, memory: :least, lookups: 1_000_000 },
+  Case { window: 1_000_000, target: 1e-12, memory: :plenty, lookups: 2_000_000 },
 ]
 
 // Slices fill unevenly, so the lookups are spread over the ends of this many generations.
 const rounds = 50
 
-data Broken { promise: Text }
-
-fn id(n: Int) -> [u8; 8] { u64(n).le_bytes() }
-
-fn filter_for(case: Case) -> Filter {
-  if not case.is_tight {
-    return Filter.new(case.window, case.target, max_bytes: 1 << 30)
-  }
-
-  // The refusal says what the least memory is.
-  Filter.new(case.window, case.target, max_bytes: 0) catch :needs_more_memory(least) {
-    Filter.new(case.window, case.target, max_bytes: least)
-  }
-}
-
 fn measure(case: Case) {
-  var filter = filter_for(case), mistakes = 0, added = filter.forgotten_after()
+  var filter = new_filter(case.window, case.target, case.memory)
+  var mistakes = 0, added = filter.forgotten_after()
   for n in 0..added { filter.add(id(n)) }
 
   per_round = case.lookups / rounds
@@ -48,9 +35,8 @@ fn measure(case: Case) {
 
   expected = filter.error_rate() * F64(case.lookups)
   Console.print("{case}: {mistakes} mistakes, and {expected.to_fixed(1)} expected")
-  if (F64(mistakes) - expected).abs() > 4.0 * expected.sqrt() {
-    fail Broken { promise: "mistakes are within four standard deviations of the stated rate" }
-  }
+  is_close = (F64(mistakes) - expected).abs() <= 4.0 * expected.sqrt()
+  check("mistakes are within four standard deviations of the stated rate", is_close)
 }
 
 fn main() {

@@ -1,14 +1,11 @@
-// Counts the mistakes of a large filter at its fullest, when it's only given the items that weren't
-// seen.
+// Counts the mistakes of a large filter at its fullest, when only the items that weren't seen are
+// added.
 
 import recently_seen { Filter }
+import /tests/helpers/scripts { check, id }
 
 const steps = 200
 const lookups_per_step = 50_000
-
-data Broken { promise: Text }
-
-fn id(n: Int) -> [u8; 8] { u64(n).le_bytes() }
 
 // Handles new ids from `next` on, until this many have been added.
 fn handle(edit filter: Filter, edit next: Int, adds: Int) {
@@ -34,7 +31,6 @@ fn meets_its_rate(target: F64) -> Bool {
 }
 
 fn main() {
-  if [0.1, 0.3, 0.5].map(meets_its_rate).has(false) {
-    fail Broken { promise: "mistakes are within the reported rate, and that's within the target" }
-  }
+  all_meet = not [0.1, 0.3, 0.5].map(meets_its_rate).has(false)
+  check("mistakes are within the reported rate, and that's within the target", all_meet)
 }

@@ -5,6 +5,7 @@
 import exec
 import io
 import recently_seen { Filter, Restorer }
+import /tests/helpers/scripts { check }
 
 const items = 1_000_000
 const piece_size = 65_536
@@ -12,12 +13,6 @@ const piece_size = 65_536
 // A save or a restore may take 1 MB besides the filter and a piece. Whether a ring is rounded up to
 // a huge page is up to the system, and can differ between two processes.
 const allowance = piece_size + 1_000_000 + (2 << 20)
-
-data Broken { promise: Text }
-
-fn check(promise: Str, holds: Bool) {
-  if not holds { fail Broken { promise } }
-}
 
 fn peak_bytes() -> Int {
   status = io.read("/proc/self/status")

@@ -3,6 +3,7 @@
 
 import io
 import recently_seen { Filter }
+import /tests/helpers/scripts { check }
 
 const window = 2_000_000
 const error_rate = 0.01
@@ -13,12 +14,6 @@ const slack_bytes = 500_000
 
 // The runtime puts a large list in pages of this size, and the last of them may be only part used.
 const huge_page_bytes = 2 << 20
-
-data Broken { promise: Text }
-
-fn check(promise: Str, holds: Bool) {
-  if not holds { fail Broken { promise } }
-}
 
 // Returns none on a system that has no /proc.
 fn resident_bytes() -> Int? {
