@@ -1,7 +1,7 @@
 import random
 import recently_seen { Filter }
 import ./helpers/filters { Memory, add_items, count_seen, filter_with, limit, new_filter }
-import ./helpers/saves { earlier_filter }
+import ./helpers/saves { earlier_filter, field_of }
 
 fn give_new_items(edit filter: Filter, from: Int, to: Int) {
   for n in from..to { expect not filter.check_and_add("m{n}") }
@@ -234,10 +234,10 @@ test "at the loosest targets, new items still meet the error rate and push old o
   // At 0.9999, the bound leaves only 6 items that aren't mistaken, so this allows for chance.
   expect F64(mistakes) <= rate * 50_000.0 + 5.0
 
-  // This is the header's `newest`, which moves at each turn.
-  newest = filter.save().le64(64)
+  // The newest slot moves at each turn.
+  newest = field_of(filter.save(), :newest_slot)
   for n in 0..2 * filter.age_step() { _ = filter.check_and_add("later {n}") }
-  expect filter.save().le64(64) != newest
+  expect field_of(filter.save(), :newest_slot) != newest
 }
 
 test "in a crowded filter, a storm costs at most a step more than one add" {

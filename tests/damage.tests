@@ -3,20 +3,8 @@ import recently_seen { Filter, RestoreRefusal, Restorer }
 import sha256
 import xxh
 import ./helpers/filters { add_items, filter_with, limit }
-import ./helpers/saves { restore_in_pieces }
-
-// These are the places that README.md gives.
-table Field     | at: Int {
-  version       | 8
-  window        | 16
-  seed          | 24
-  run           | 32
-  spare         | 40
-  step          | 48
-  slice_words   | 56
-  newest_slot   | 64
-  adds          | 72
-  bookmark_size | 80
+import ./helpers/saves {
+  Field, checksum_size, field_of, header_checksum_at, header_size, restore_in_pieces, seal_size,
 }
 
 // Each test that uses this runs on both versions.
@@ -33,13 +21,15 @@ fn expect_refused(bytes: [u8], refusal: RestoreRefusal, max_bytes: Int = limit) 
 fn forged(saved: [u8], changes: [(Field, Int)]) -> List<u8> {
   var bytes = copy saved
   for (field, value) in changes { bytes.store_le64(field.at, u64.wrap(value)) }
-  is_sealed = saved.load_le64(8) == 2
-  end = bytes.size - if is_sealed { 40 } else { 8 }
-  bytes.store_le64(88, crc.crc64(0, bytes[..88]))
-  bytes.store_le64(end, crc.crc64(0, concat([bytes[..88], bytes[96..end]])))
+  is_sealed = field_of(saved, :version) == 2
+  ring_end = bytes.size - checksum_size - if is_sealed { seal_size } else { 0 }
+  bytes.store_le64(header_checksum_at, crc.crc64(0, bytes[..header_checksum_at]))
+  covered = concat([bytes[..header_checksum_at], bytes[header_size..ring_end]])
+  bytes.store_le64(ring_end, crc.crc64(0, covered))
   if is_sealed {
-    seal = sha256.sha256(bytes[..96 + Size(bytes.load_le64(80).clamp(0, u64(end - 96)))])
-    bytes.truncate(end + 8)
+    bookmark_size = bytes.load_le64(Field.bookmark_size.at).clamp(0, u64(ring_end - header_size))
+    seal = sha256.sha256(bytes[..header_size + Size(bookmark_size)])
+    bytes.truncate(ring_end + checksum_size)
     bytes.extend(seal)
   }
 
@@ -47,9 +37,9 @@ fn forged(saved: [u8], changes: [(Field, Int)]) -> List<u8> {
 }
 
 fn in_version_2(saved: [u8]) -> List<u8> {
-  if saved.load_le64(8) == 2 { return saved }
-  var bytes = concat([saved, [0; 32]])
-  bytes.store_le64(8, 2)
+  if field_of(saved, :version) == 2 { return saved }
+  var bytes = concat([saved, [0; seal_size]])
+  bytes.store_le64(Field.version.at, 2)
   forged(bytes, [])
 }
 
@@ -79,7 +69,7 @@ test "every change of one bit is refused, and never as needing more memory" {
       bytes[at] ^= u8(1) << bit
       refusal: RestoreRefusal = match at {
         0..=7 => :not_a_save
-        8..=15 => :unknown_version(bytes.load_le64(8))
+        8..=15 => :unknown_version(bytes.load_le64(Field.version.at))
         else => :damaged
       }
 
@@ -134,12 +124,12 @@ type Ending = nothing | own_crc | own_xxh64 | crc_from_header | crc_of_ring
 
 fn save_with(filter: Filter, note: Note, ending: Ending) -> List<u8> {
   draft = filter.save(concat([note, [0; 8]]))
-  ring_start = 96 + note.size + 8
+  ring_start = header_size + note.size + 8
   filter.save(match ending {
     :nothing => note
     :own_crc => with_crc(note)
     :own_xxh64 => concat([note, xxh.xxh64(note).le_bytes()])
-    :crc_from_header => with_crc(note, carried_from: draft.load_le64(88))
+    :crc_from_header => with_crc(note, carried_from: draft.load_le64(header_checksum_at))
     :crc_of_ring => {
       concat([note, crc.crc64(0, draft[ring_start..ring_start + filter.bytes()]).le_bytes()])
     }
@@ -172,7 +162,7 @@ test "a mix of two saves is damaged, whatever their bookmarks hold" (
 test "another version is unknown, whatever follows its number" {
   version = each(0, 3)
   bytes = forged(sample(), [(:version, version)])
-  expect_refused(bytes[..each(16, 96, 6835)], :unknown_version(u64(version)))
+  expect_refused(bytes[..each(16, header_size, 6835)], :unknown_version(u64(version)))
 }
 
 test "a change from one known version to the other is damage" {
@@ -208,8 +198,8 @@ test "figures that contradict each other are damage, even with the right checksu
     [(:slice_words, 1 << 45)],
     [(:slice_words, 15 + (1 << 58))],
     [(:newest_slot, 56)],
-    [(:adds, 27)],
-    [(:adds, 0), (:newest_slot, 0)],
+    [(:adds_since_turn, 27)],
+    [(:adds_since_turn, 0), (:newest_slot, 0)],
     [(:bookmark_size, 10)],
     [(:bookmark_size, 12)],
     [(:bookmark_size, 11 + 10 * 448), (:slice_words, 5)],

@@ -4,6 +4,7 @@ import recently_seen { Filter }
 import ./helpers/chances
 import ./helpers/consumers { Consumer, deliver }
 import ./helpers/filters { Memory, limit, new_filter }
+import ./helpers/saves { field_of, header_size }
 
 test "at the loosest targets, adding only what wasn't seen meets the target, and never stops" {
   set_time_limit(120s)
@@ -19,14 +20,16 @@ test "at the loosest targets, adding only what wasn't seen meets the target, and
 }
 
 // Works out the chance that a new item is seen from the bits that are set, which is far more exact
-// than counting mistakes. The places in the save are those that README.md gives.
+// than counting mistakes.
 fn chance_of_mistake(filter: Filter) -> F64 {
   saved = filter.save()
-  (run, spare) = (Int(saved.load_le64(32)), Int(saved.load_le64(40)))
-  (words, newest) = (Int(saved.load_le64(56)), Int(saved.load_le64(64)))
-  fills = List.filled_by(run + spare, depth => {
-    start = 96 + 8 * words * ((newest + depth) % (run + spare))
-    F64(saved[start..start + 8 * words].sum(byte => Int(byte.count_ones()))) / F64(64 * words)
+  run = field_of(saved, :run)
+  slices = run + field_of(saved, :spare)
+  slice_bytes = 8 * field_of(saved, :slice_words)
+  fills = List.filled_by(slices, depth => {
+    start = header_size + slice_bytes * ((field_of(saved, :newest_slot) + depth) % slices)
+    F64(saved[start..start + slice_bytes].sum(byte => Int(byte.count_ones())))
+      / F64(8 * slice_bytes)
   })
 
   chances.of_a_run(run, fills)

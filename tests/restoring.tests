@@ -1,6 +1,6 @@
 import recently_seen { Filter, Restorer }
 import ./helpers/filters { add_items, count_seen, filter_with, limit }
-import ./helpers/saves { restore_in_pieces }
+import ./helpers/saves { field_of, header_size, restore_in_pieces }
 
 fn restarted(filter: Filter) -> Filter { Filter.restore(filter.save(), filter.bytes()).0 }
 
@@ -75,7 +75,7 @@ test "an earlier release's save is the filter that today's makes, and is saved i
 
   expect bookmark == "offset=3000".bytes
   expect count_seen(filter, 2000, 3000) == 1000 and count_seen(filter, 0, 1000) == 0
-  expect filter.save().le64(8) == 2 and filter.save() == filter_with(3000).save()
+  expect field_of(filter.save(), :version) == 2 and filter.save() == filter_with(3000).save()
 
   again = restarted(filter)
   for n in 0..3100 { expect again.age("m{n}") == filter.age("m{n}") }
@@ -164,5 +164,5 @@ test "a save needs the memory that its filter had, though a new filter would fit
 
   // The header alone is enough to tell.
   var restorer = Restorer.new(too_little)
-  expect restorer.add(saved[..96]) fails :needs_more_memory(6720)
+  expect restorer.add(saved[..header_size]) fails :needs_more_memory(6720)
 }

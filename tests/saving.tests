@@ -1,6 +1,6 @@
 import recently_seen { Filter, SaveRefusal }
 import ./helpers/filters { add_items, filter_with, limit }
-import ./helpers/saves
+import ./helpers/saves { checksum_size, seal_size }
 
 test "a save has just the bytes that the format describes" {
   var filter = Filter.new(100, 0.02, limit, seed: 7)
@@ -9,7 +9,8 @@ test "a save has just the bytes that the format describes" {
 
   // The program that wrote that sample gave this checksum too.
   saved = filter_with(3000).save("offset=3000")
-  expect saved.size == 6867 and saved.le64(6827) == 0x2351_c3fd_23d2_a9c3
+  expect saved.size == 6867
+  expect saved.le64(saved.size - seal_size - checksum_size) == 0x2351_c3fd_23d2_a9c3
 }
 
 test "pieces of any size join to the whole save" {

@@ -4,6 +4,27 @@ import crc
 import recently_seen { Filter, Restorer }
 import ./filters { limit }
 
+// The tests take these places and sizes from the format's description, and not from the code.
+pub table Field   | at: Int {
+  version         | 8
+  window          | 16
+  seed            | 24
+  run             | 32
+  spare           | 40
+  step            | 48
+  slice_words     | 56
+  newest_slot     | 64
+  adds_since_turn | 72
+  bookmark_size   | 80
+}
+
+pub const header_checksum_at = 88
+pub const header_size = 96
+pub const checksum_size = 8
+pub const seal_size = 32
+
+pub fn field_of(saved: [u8], field: Field) -> Int { Int(saved.load_le64(field.at)) }
+
 // A separate program wrote this from the format's description. It has a window of 100 at 0.02, the
 // seed 7, the items m0 to m199, and the bookmark "offset=200". Every release has to read it, so
 // never write it again.
@@ -27,7 +48,7 @@ pub fn earlier_filter(window: u64, run: u64, slice_words: u64) -> Filter {
   header_checksum = crc.crc64(0, saved)
   saved.put_le64(header_checksum)
   saved.grow_by(8 * (Int(run) + 8) * Int(slice_words), 0)
-  saved.put_le64(crc.crc64(header_checksum, saved[96..]))
+  saved.put_le64(crc.crc64(header_checksum, saved[header_size..]))
   Filter.restore(saved, limit).0
 }
 
