@@ -3,6 +3,17 @@
 import recently_seen { Filter, Refusal }
 import ./helpers/filters { limit }
 
+test "a filter that can't fit is refused, and is told what it needs" {
+  expect Filter.new(1000, 1e-3, 3295) fails :needs_more_memory(3296)
+  filter = Filter.new(1000, 1e-3, 3296)
+  expect filter.bytes() == 3296 and filter.window == 1000
+}
+
+test "a limit that's enough for a window is enough for a slightly smaller one" {
+  expect Filter.new(1837, 1e-6, 10_000) succeeds
+  expect Filter.new(1833, 1e-6, 10_000) succeeds
+}
+
 test "a tighter limit gives a smaller filter with a smaller step" {
   (max_bytes, bytes, step) = each((6000, 5952, 14), (5400, 5400, 5))
   filter = Filter.new(1000, 1e-6, max_bytes, seed: 7)
