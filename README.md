@@ -257,9 +257,9 @@ little-endian. Version 1, which earlier releases wrote, is the same without the 
 | 32 | `run`, the slices that an add writes to | 1 to 80 |
 | 40 | `spare`, the other slices | 1 to 4,096 |
 | 48 | `step`, the adds between turns of the ring | 1 to 2^48, and at most `window` / 8, rounded up |
-| 56 | `words`, the numbers in a slice | At least 1, and at most 2^45 in the whole ring |
-| 64 | `newest`, the slot of the newest slice | Under `run` + `spare` |
-| 72 | The adds since the last turn | At most `step`. If it's 0, so are `newest` and the whole ring |
+| 56 | `slice_words`, the numbers in a slice | At least 1, and at most 2^45 in the whole ring |
+| 64 | `newest_slot`, the slot of the newest slice | Under `run` + `spare` |
+| 72 | The adds since the last turn | At most `step`. If it's 0, so are `newest_slot` and the whole ring |
 | 80 | The bookmark's size | At most 4,096 |
 | 88 | The header's checksum | The CRC-64/XZ of bytes 0 to 87 |
 | 96 | The bookmark | |
@@ -267,9 +267,9 @@ little-endian. Version 1, which earlier releases wrote, is the same without the 
 | Next 8 | The checksum | The CRC-64/XZ of all the earlier bytes, apart from 88 to 95 |
 | Last 32 | The seal | The SHA-256 of all the bytes before the ring |
 
-Slices get older from slot `newest` upward, and wrap around. For an item's bit in a slot, let x be
+Slices get older from slot `newest_slot` upward, and wrap around. For an item's bit in a slot, let x be
 SplitMix64's mix of XXH64(item, `seed`) + slot × 0x9e3779b97f4a7c15, modulo 2^64. It's bit x mod 64
-of the slice's number x × `words` / 2^64, rounded down.
+of the slice's number x × `slice_words` / 2^64, rounded down.
 
 ### What damage is detected
 - A save is always refused if it's cut short, has bytes added at the end, or has one byte changed.

@@ -34,24 +34,24 @@ pub fn adding_all(shape: Shape) -> F64 {
 
 // Whether a slice takes enough adds to set all of its bits. A run of full slices matches every
 // item, and if those are left out, the ring never turns again.
-pub fn can_fill(shape: Shape) -> Bool { shape.run * shape.generation >= 64 * shape.slice_words }
+pub fn can_fill(shape: Shape) -> Bool { shape.run * shape.step >= 64 * shape.slice_words }
 
-// Whether a slice has under 3 bits for each add in a generation, which takes an error rate over
+// Whether a slice has under 3 bits for each add in a step, which takes an error rate over
 // 0.7. So many new hashes then match the newest run that repeats of age 0 can't all be free.
-pub fn is_crowded(shape: Shape) -> Bool { 64 * shape.slice_words < 3 * shape.generation }
+pub fn is_crowded(shape: Shape) -> Bool { 64 * shape.slice_words < 3 * shape.step }
 
 // An item that has the same hash as one in the ring matches, however large the slices are.
-fn same_hash(shape: Shape) -> F64 { F64(shape.slices() * shape.generation) / hash_count }
+fn same_hash(shape: Shape) -> F64 { F64(shape.slices() * shape.step) / hash_count }
 
 // Returns the mean number of separate runs that a new hash finds. That's no less than the chance
 // that it finds any, and hardly more when the chance is small. It takes bounds on `matches`, and
 // leaves the ones that follow from them.
 fn expected_runs(shape: Shape, edit matches: Matches) -> F64 {
   bits = F64(64 * shape.slice_words)
-  first_fill = -(F64(shape.generation) * (-1.0 / bits).log1p()).expm1()
-  most_fill = F64(shape.generation) / bits
+  first_fill = -(F64(shape.step) * (-1.0 / bits).log1p()).expm1()
+  most_fill = F64(shape.step) / bits
 
-  // A slice at depth d has taken d + 1 generations of adds, up to `run` of them. An item that's
+  // A slice at depth d has taken d + 1 steps of adds, up to `run` of them. An item that's
   // left out for a run through this slice would have set no new bit in it, so those that are added
   // set more than their share. But none sets more than one.
   var fills = [0.0; ring.max_run], full = 0.0, all_agree = 1.0

@@ -42,9 +42,8 @@ pub type Filter {
   claim 1 <= @window <= @reach()
 
   // A restore refuses what breaks these, so they show that it accepts every filter's save.
-  claim @window > @reach() - @ring.shape.generation
-    and @ring.shape.generation <= @window.ceil_div(8)
-  claim @ring.shape.words() <= ring.max_words
+  claim @window > @reach() - @ring.shape.step and @ring.shape.step <= @window.ceil_div(8)
+  claim @ring.shape.ring_words() <= ring.max_ring_words
   claim if @ring.adds_since_turn == 0 { @ring.newest_slot == 0 and @ring.is_blank() }
 
   // The ring has the bits of the last `forgotten_after()` adds at most. Its only others are those
@@ -192,7 +191,7 @@ pub fn Filter.age(self, item: [u8]) -> Int? {
 }
 
 // Ages are told apart in steps of this many adds. It's at most an eighth of the window, rounded up.
-pub fn Filter.age_step(self) -> Int { @ring.shape.generation }
+pub fn Filter.age_step(self) -> Int { @ring.shape.step }
 
 // The memory that the filter allocated when it was made. It never allocates again.
 pub fn Filter.bytes(self) -> Int {
@@ -208,7 +207,7 @@ pub fn Filter.error_rate(self) -> F64 { rates.at_fullest(@ring.shape) }
 
 // After this many more adds, nothing is left of an item, and it's as if it had never been added.
 // Between the window and this, it grows less and less likely to be reported.
-pub fn Filter.forgotten_after(self) -> Int { @ring.shape.slices() * @ring.shape.generation }
+pub fn Filter.forgotten_after(self) -> Int { @ring.shape.slices() * @ring.shape.step }
 
 fn Filter.hash(self, item: [u8]) -> u64 {
   claim result == @full_hash(item)
@@ -217,7 +216,7 @@ fn Filter.hash(self, item: [u8]) -> u64 {
 }
 
 // The age up to which an item's run is sure to be whole. It's the window, rounded up to a step.
-pub spec fn Filter.reach(self) -> Int { @ring.shape.spare * @ring.shape.generation }
+pub spec fn Filter.reach(self) -> Int { @ring.shape.spare * @ring.shape.step }
 
 // Whether the slices are so full that some repeats of age 0 have to count.
 pub spec fn Filter.is_crowded(self) -> Bool { 64 * @ring.shape.slice_words < 3 * @age_step() }

@@ -26,7 +26,7 @@ test "nothing is left of an item once it's forgotten" {
 
 test "an age counts the adds since the item's latest one" {
   // These slices are too sparse to agree by chance, so the ages are exact.
-  shape = ring.Shape { run: 3, spare: 8, generation: 1, slice_words: 1000 }
+  shape = ring.Shape { run: 3, spare: 8, step: 1, slice_words: 1000 }
   var filter = Filter { window: 8, seed: 0, ring: Ring.new(shape) }
   expect filter.age_step() == 1 and filter.age("a") is none
   for item in ["a", "b", "c", "b", "d"] { filter.add(item) }

@@ -9,32 +9,32 @@ import splitmix
 
 pub const max_run = 80
 pub const max_spare = 4096
-pub const max_generation = 1 << 48
+pub const max_step = 1 << 48
 
 // This is 256 TiB, which is as much as a processor can address.
-pub const max_words = 1 << 45
+pub const max_ring_words = 1 << 45
 
 pub type Run = Int where 1 <= it <= max_run
 pub type Spare = Int where 1 <= it <= max_spare
-pub type Generation = Int where 1 <= it <= max_generation
-pub type Words = Int where 1 <= it <= max_words
+pub type Step = Int where 1 <= it <= max_step
+pub type SliceWords = Int where 1 <= it <= max_ring_words
 
 pub data Shape {
   // How many slices an item is written to, and so how many in a row have to agree.
   run: Run,
   // How many more slices there are. An item's run stays whole for this many turns.
   spare: Spare,
-  // How many adds there are between turns.
-  generation: Generation,
+  // How many adds there are between turns. It's a filter's `age_step()`.
+  step: Step,
   // The size of each slice, in 64-bit words.
-  slice_words: Words,
+  slice_words: SliceWords,
 }
 
 pub fn Shape.slices(self) -> Int { @run + @spare }
 
-pub fn Shape.words(self) -> Int { @slices() * @slice_words }
+pub fn Shape.ring_words(self) -> Int { @slices() * @slice_words }
 
-pub fn Shape.bytes(self) -> Int { 8 * @words() }
+pub fn Shape.bytes(self) -> Int { 8 * @ring_words() }
 
 pub type Ring {
   pub readonly shape: Shape,
@@ -43,9 +43,9 @@ pub type Ring {
   pub readonly newest_slot: Size,
   pub readonly adds_since_turn: Size,
 }
-  where words.size == shape.words()
+  where words.size == shape.ring_words()
     and newest_slot < shape.slices()
-    and adds_since_turn <= shape.generation
+    and adds_since_turn <= shape.step
 
 pub fn Ring.new(shape: Shape) -> Ring {
   claim result.shape == shape
@@ -53,7 +53,7 @@ pub fn Ring.new(shape: Shape) -> Ring {
 
   // The system may only back a list that starts as zeros when each page is first written, and the
   // process would then grow for a whole lap of the ring. Starting with ones takes it all now.
-  var words = List.filled(shape.words(), u64.max_value())
+  var words = List.filled(shape.ring_words(), u64.max_value())
   words.fill(0)
   Ring { shape, words, newest_slot: 0, adds_since_turn: 0 }
 }
@@ -65,8 +65,8 @@ pub fn Ring.of(
   newest_slot: Size,
   adds_since_turn: Size,
 ) -> Ring {
-  require words.size == shape.words()
-  require newest_slot < shape.slices() and adds_since_turn <= shape.generation
+  require words.size == shape.ring_words()
+  require newest_slot < shape.slices() and adds_since_turn <= shape.step
 
   Ring { shape, words, newest_slot, adds_since_turn }
 }
@@ -95,7 +95,7 @@ pub fn Ring.add(edit self, hash: u64) {
   @adds_since_turn += 1
 }
 
-fn Ring.is_due_to_turn(self) -> Bool { @adds_since_turn == @shape.generation }
+fn Ring.is_due_to_turn(self) -> Bool { @adds_since_turn == @shape.step }
 
 // Wipes the oldest slice, and makes it the newest.
 fn Ring.turn(edit self) {
@@ -147,7 +147,7 @@ pub fn Ring.age_at(self, depth: Size) -> Int {
   require depth < @shape.slices()
   claim result == @adds_above(depth)
 
-  if depth == 0 { 0 } else { @adds_since_turn + (depth - 1) * @shape.generation }
+  if depth == 0 { 0 } else { @adds_since_turn + (depth - 1) * @shape.step }
 }
 
 inline fn Ring.set_bit(edit self, hash: u64, depth: Size) {
@@ -195,10 +195,10 @@ data Bit { word: Size, mask: u64 }
 // Each slot scrambles the hash in its own way, so two hashes that share a bit in one slice are no
 // likelier to in the next. The error rate depends on that.
 inline fn Shape.bit_for(self, hash: u64, slot: Size) -> Bit {
-  require slot < @slices() and @words() <= Size.largest()
+  require slot < @slices() and @ring_words() <= Size.largest()
   claim never panics
   claim slot * @slice_words <= result.word < (slot + 1) * @slice_words
-  claim result.word < @words() and is_one_bit(result.mask)
+  claim result.word < @ring_words() and is_one_bit(result.mask)
 
   scrambled = splitmix.mix(hash +% u64(slot) *% splitmix.increment)
   Bit {
@@ -242,7 +242,7 @@ pub spec fn Ring.follows(self, earlier: Ring, added: u64) -> Bool {
 
 // How many of the latest adds came after the slice at this depth stopped being the newest.
 pub spec fn Ring.adds_above(self, depth: Int) -> Int {
-  if depth <= 0 { 0 } else { @adds_since_turn + (depth - 1) * @shape.generation }
+  if depth <= 0 { 0 } else { @adds_since_turn + (depth - 1) * @shape.step }
 }
 
 // Whether the hash shares its bit in this slice with one of the adds that the slice took. Those
@@ -284,7 +284,7 @@ pub spec fn Ring.holds_just(self, restored: [u64], latest: [u64]) -> Bool {
 
 // The hashes that a ring of this shape can still hold after one more add, newest first.
 pub spec fn Shape.latest_after(self, latest: [u64], added: u64) -> [u64] {
-  [added] + latest[..min(latest.size, @slices() * @generation - 1)]
+  [added] + latest[..min(latest.size, @slices() * @step - 1)]
 }
 
 // Whether the two have the same shape, and are at the same point in a lap.

@@ -15,7 +15,7 @@ fn plain_bit(hash: u64, slot: Int, slice_words: Int) -> Int {
 }
 
 fn PlainRing.add(edit self, hash: u64) {
-  if @adds > 0 and @adds % @shape.generation == 0 {
+  if @adds > 0 and @adds % @shape.step == 0 {
     oldest = @slices.pop() else panic("a ring has slices")
     @slices.insert(0, PlainSlice { slot: oldest.slot, bits: Set() })
   }
@@ -42,7 +42,7 @@ type Crowd = Int where 1 <= it <= 40
 // The hashes use all 64 bits, but there are few of them, so that they repeat.
 fn expect_same_as_plain(shape: Shape, seed: u64, hash_count: u64) {
   var ring = Ring.new(shape), plain = PlainRing.new(shape), state = seed
-  for _ in 0..2 * (shape.run + shape.spare) * shape.generation {
+  for _ in 0..2 * (shape.run + shape.spare) * shape.step {
     added = splitmix.mix(splitmix.next(edit state) % hash_count)
     ring.add(added)
     plain.add(added)
@@ -54,19 +54,19 @@ fn expect_same_as_plain(shape: Shape, seed: u64, hash_count: u64) {
 }
 
 // The slices are so small that they often agree by chance.
-test "it agrees with a plain ring" (run: Few, spare: Few, generation: Crowd, seed: u64) {
-  expect_same_as_plain(Shape { run, spare, generation, slice_words: each(1, 3) }, seed, 300)
+test "it agrees with a plain ring" (run: Few, spare: Few, step: Crowd, seed: u64) {
+  expect_same_as_plain(Shape { run, spare, step, slice_words: each(1, 3) }, seed, 300)
 }
 
 test "it agrees with a plain ring that's long" {
   (run, spare) = each((24, 330), (max_run, 100))
-  expect_same_as_plain(Shape { run, spare, generation: 2, slice_words: 1 }, 1, 3000)
+  expect_same_as_plain(Shape { run, spare, step: 2, slice_words: 1 }, 1, 3000)
 }
 
 // A ring this large can't be built in a test, but the places of its bits can be worked out.
 test "a hash has the plain ring's bit in slices of any size" (hash: u64) {
-  slice_words = each(1, 1000, (1 << 26) + 1, (1 << 32) + 1, max_words / (max_run + max_spare))
-  shape = Shape { run: max_run, spare: max_spare, generation: 1, slice_words }
+  slice_words = each(1, 1000, (1 << 26) + 1, (1 << 32) + 1, max_ring_words / (max_run + max_spare))
+  shape = Shape { run: max_run, spare: max_spare, step: 1, slice_words }
   for slot in [0, 1, 255, 256, shape.slices() - 1] {
     place = plain_bit(hash, slot, slice_words)
     expect shape.bit_for(hash, slot)
@@ -75,13 +75,13 @@ test "a hash has the plain ring's bit in slices of any size" (hash: u64) {
 }
 
 test "a hash that differs in any one bit isn't found" (hash: u64) {
-  var ring = Ring.new(Shape { run: 4, spare: 2, generation: 1, slice_words: 1000 })
+  var ring = Ring.new(Shape { run: 4, spare: 2, step: 1, slice_words: 1000 })
   ring.add(hash)
   for bit in 0..64 { expect ring.find_run(hash ^ (u64(1) << bit)) is none }
 }
 
 test "a run sinks by a slice at each turn, until its end is wiped" {
-  var ring = Ring.new(Shape { run: 3, spare: 2, generation: 2, slice_words: 1000 })
+  var ring = Ring.new(Shape { run: 3, spare: 2, step: 2, slice_words: 1000 })
   expect ring.find_run(7) is none
 
   ring.add(7)

@@ -40,7 +40,7 @@ pub fn Body.new(header: Header, header_checksum: u64) -> Body {
 
   // A list that grew as the pieces came could be copied, or end up larger than the ring.
   var words = List<u64>()
-  words.reserve_exact(header.shape.words())
+  words.reserve_exact(header.shape.ring_words())
   Body { header, at: save_format.header_size, words, checksum: header_checksum }
 }
 

@@ -8,7 +8,7 @@ part proofs/save_format
 
 import crc
 import sha256
-import ./ring { Generation, Run, Shape, Spare, Words }
+import ./ring { Step, Run, Shape, Spare, SliceWords }
 
 pub const max_bookmark_size = 4096
 pub const header_size = 96
@@ -55,12 +55,12 @@ pub data Header {
 
 // Whether the figures agree with each other, as those of every filter do.
 pub fn Header.is_consistent(self) -> Bool {
-  reach = @shape.spare * @shape.generation
-  reach - @shape.generation < @window <= reach
-    and @shape.generation <= @window.ceil_div(8)
-    and @shape.words() <= ring.max_words
+  reach = @shape.spare * @shape.step
+  reach - @shape.step < @window <= reach
+    and @shape.step <= @window.ceil_div(8)
+    and @shape.ring_words() <= ring.max_ring_words
     and @newest_slot < @shape.slices()
-    and @adds_since_turn <= @shape.generation
+    and @adds_since_turn <= @shape.step
     // A ring only turns as part of an add.
     and (@adds_since_turn > 0 or @newest_slot == 0)
 }
@@ -98,7 +98,7 @@ fn Header.fields(self) -> [u64; 11] {
     @seed,
     u64(@shape.run),
     u64(@shape.spare),
-    u64(@shape.generation),
+    u64(@shape.step),
     u64(@shape.slice_words),
     u64(@newest_slot),
     u64(@adds_since_turn),
@@ -158,8 +158,8 @@ fn read_fields(bytes: [u8]) -> Header? {
     shape: Shape {
       run: try Run.of(bytes.load_le64(32)),
       spare: try Spare.of(bytes.load_le64(40)),
-      generation: try Generation.of(bytes.load_le64(48)),
-      slice_words: try Words.of(bytes.load_le64(56)),
+      step: try Step.of(bytes.load_le64(48)),
+      slice_words: try SliceWords.of(bytes.load_le64(56)),
     },
     newest_slot: try Size.of(bytes.load_le64(64)),
     adds_since_turn: try Size.of(bytes.load_le64(72)),
@@ -273,7 +273,7 @@ pub spec fn Header.begins(self, bytes: [u8]) -> Bool {
 // Whether a filter with this header could have this ring, and be saved with this bookmark.
 pub spec fn Header.describes(self, bookmark: [u8], words: [u64]) -> Bool {
   bookmark.size == @bookmark_size
-    and words.size == @shape.words()
+    and words.size == @shape.ring_words()
     and (@adds_since_turn > 0 or every word in words { word == 0 })
 }
 

@@ -43,7 +43,7 @@ pub type Saver {
   seal: List<u8>,
 }
   where front.size == header.ring_start()
-    and words.size == header.shape.words()
+    and words.size == header.shape.ring_words()
     and seal.size == header.seal_size()
     and at <= header.save_size()
 

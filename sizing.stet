@@ -1,10 +1,10 @@
 // Chooses a ring's shape from a window, an error target and a memory limit.
 
 import ./error_rate
-import ./ring { Generation, Shape, Spare, Words }
+import ./ring { Step, Shape, Spare, SliceWords }
 
-// With fewer generations in a window, an age would say little, and items would fade in large lumps.
-const min_generations = 8
+// With fewer steps in a window, an age would say little, and items would fade in large lumps.
+const min_steps = 8
 
 pub type Refusal =
   | window_not_positive
@@ -64,7 +64,7 @@ pub fn choose_shape(window: Int, target: F64, max_bytes: Int) -> Shape fails Ref
   smallest
 }
 
-// Tries every way to cut the window into generations. Slices are whole words, so the sizes jump
+// Tries every way to cut the window into steps. Slices are whole words, so the sizes jump
 // about, and a cut that was skipped could be the only one that fits.
 fn smallest_shape(window: Int, target: F64) -> Shape? {
   require window >= 1
@@ -79,40 +79,40 @@ fn smallest_shape(window: Int, target: F64) -> Shape? {
   best
 }
 
-// Returns the smallest ring within the limit that cuts the window into `spare` generations. Of two
+// Returns the smallest ring within the limit that cuts the window into `spare` steps. Of two
 // rings of one size, it keeps the one with the shorter run.
 fn smallest_with(spare: Spare, window: Int, target: F64, max_bytes: Int) -> Shape? {
   require window >= 1
   claim if result is some(shape) { suits(shape, window, target) and shape.bytes() <= max_bytes }
 
-  generation = try generation_for(window, spare)
-  var best: Shape? = none, most_words = min(max_bytes / 8, ring.max_words)
+  step = try step_for(window, spare)
+  var best: Shape? = none, most_ring_words = min(max_bytes / 8, ring.max_ring_words)
   for run in 1..=ring.max_run {
-    invariant most_words <= min(max_bytes / 8, ring.max_words)
+    invariant most_ring_words <= min(max_bytes / 8, ring.max_ring_words)
     invariant if best is some(shape) { suits(shape, window, target) and shape.bytes() <= max_bytes }
 
-    slice_words = Words.of(most_words / (run + spare)) else break
-    largest = Shape { run, spare, generation, slice_words }
+    slice_words = SliceWords.of(most_ring_words / (run + spare)) else break
+    largest = Shape { run, spare, step, slice_words }
     if meets(largest, target) {
       shape = shrink(largest, target)
-      (best, most_words) = (shape, shape.words() - 1)
+      (best, most_ring_words) = (shape, shape.ring_words() - 1)
     }
   }
 
   best
 }
 
-// Returns none if the generations would be too long, or if fewer of them would cover the window.
-fn generation_for(window: Int, spare: Spare) -> Generation? {
+// Returns none if the steps would be too long, or if fewer of them would cover the window.
+fn step_for(window: Int, spare: Spare) -> Step? {
   require window >= 1
-  claim if result is some(generation) {
-    window <= spare * generation < window + generation and generation <= window.ceil_div(8)
+  claim if result is some(step) {
+    window <= spare * step < window + step and step <= window.ceil_div(8)
   }
 
-  generation = window.ceil_div(spare)
-  if generation > window.ceil_div(min_generations) { return none }
-  if window.ceil_div(generation) < spare { return none }
-  Generation.of(generation)
+  step = window.ceil_div(spare)
+  if step > window.ceil_div(min_steps) { return none }
+  if window.ceil_div(step) < spare { return none }
+  Step.of(step)
 }
 
 // Finds the smallest slices that still meet the target, by bisection.
@@ -140,8 +140,8 @@ fn meets(shape: Shape, target: F64) -> Bool {
 }
 
 spec fn suits(shape: Shape, window: Int, target: F64) -> Bool {
-  window <= shape.spare * shape.generation < window + shape.generation
-    and shape.words() <= ring.max_words
-    and shape.generation <= window.ceil_div(8)
+  window <= shape.spare * shape.step < window + shape.step
+    and shape.ring_words() <= ring.max_ring_words
+    and shape.step <= window.ceil_div(8)
     and meets(shape, target)
 }

@@ -8,8 +8,8 @@ test "a shape covers the window and meets the target, right down to the least me
   least = least_bytes(window, target)
   for limit in [least, least + least / 10, no_limit] {
     shape = choose_shape(window, target, limit)
-    expect shape.spare * shape.generation >= window
-    expect shape.generation <= window.ceil_div(8)
+    expect shape.spare * shape.step >= window
+    expect shape.step <= window.ceil_div(8)
     expect error_rate.at_fullest(shape) <= target
     expect least <= 8 * (shape.run + shape.spare) * shape.slice_words <= limit
     expect shape.bytes() <= least + least / 4
@@ -25,12 +25,12 @@ test "spare memory buys a shorter ring" {
 
 // Tries every step that's fine enough, with every run, in the largest slices that fit the limit.
 fn ring_that_fits(window: Int, target: F64, limit: Int) -> Shape? {
-  for generation in 1..=window.ceil_div(8) {
-    spare = Spare.of(window.ceil_div(generation)) else continue
+  for step in 1..=window.ceil_div(8) {
+    spare = Spare.of(window.ceil_div(step)) else continue
     for run in 1..=ring.max_run {
-      slice_words = Words.of(limit / 8 / (run + spare)) else break
-      shape = Shape { run, spare, generation, slice_words }
-      if 64 * slice_words < 3 * generation { continue }
+      slice_words = SliceWords.of(limit / 8 / (run + spare)) else break
+      shape = Shape { run, spare, step, slice_words }
+      if 64 * slice_words < 3 * step { continue }
       if error_rate.at_fullest(shape) <= target { return shape }
     }
   }
@@ -88,7 +88,7 @@ test "a target just above the chance of equal hashes is accepted, and so is a ri
 
 test "a target that only the longest ring can meet is accepted" {
   shape = choose_shape(4096, 4099.5 * F64(2).powi(-64), no_limit)
-  expect shape.spare == 4096 and shape.generation == 1
+  expect shape.spare == 4096 and shape.step == 1
 }
 
 test "a refusal says how much memory would do" {

@@ -56,7 +56,7 @@ proof fn slice_after_add(
 
   // Each add that the slice took is one older, and none is old enough to have left the list.
   prove later.adds_above(depth + 1) == earlier.adds_above(depth - sunk + 1) + 1
-  prove later.adds_above(depth + 1) <= later.shape.slices() * later.shape.generation
+  prove later.adds_above(depth + 1) <= later.shape.slices() * later.shape.step
   prove if depth >= sunk { later.slot_at(depth) == earlier.slot_at(depth - sunk) }
 }
 
@@ -100,12 +100,12 @@ pub proof fn blank_ring_has_no_run(ring: Ring, hash: u64) {
 pub proof fn run_survives_add(earlier: Ring, later: Ring, added: u64, hash: u64) {
   require later.follows(earlier, added)
   claim if earlier.find_run(hash) is some(before)
-      and earlier.age_at(before) < earlier.shape.spare * earlier.shape.generation {
+      and earlier.age_at(before) < earlier.shape.spare * earlier.shape.step {
     later.find_run(hash) is some(after) and later.age_at(after) <= earlier.age_at(before) + 1
   }
 
   if earlier.find_run(hash) is some(before)
-      and earlier.age_at(before) < earlier.shape.spare * earlier.shape.generation {
+      and earlier.age_at(before) < earlier.shape.spare * earlier.shape.step {
     depth = before + Int(earlier.is_due_to_turn())
     prove later.has_run(hash, depth)
   }

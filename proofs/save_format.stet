@@ -33,7 +33,7 @@ pub proof fn header_is_its_fields(header: Header, bytes: [u8]) {
       and bytes.load_le64(24) == header.seed
       and bytes.load_le64(32) == header.shape.run
       and bytes.load_le64(40) == header.shape.spare
-      and bytes.load_le64(48) == header.shape.generation
+      and bytes.load_le64(48) == header.shape.step
       and bytes.load_le64(56) == header.shape.slice_words
       and bytes.load_le64(64) == header.newest_slot
       and bytes.load_le64(72) == header.adds_since_turn

@@ -16,7 +16,7 @@ const cases = [
   Case { window: 1_000_000, target: 1e-12, memory: :plenty, lookups: 2_000_000 },
 ]
 
-// Slices fill unevenly, so the lookups are spread over the ends of this many generations.
+// Slices fill unevenly, so the lookups are spread over the ends of this many steps.
 const rounds = 50
 
 fn measure(case: Case) {

@@ -120,7 +120,7 @@ test "at its fullest, it mistakes new items about as often as it says, and withi
   var filter = new_filter(each(64, 4096), target)
   expect filter.error_rate() <= target
 
-  // Small slices fill unevenly, so this samples the ends of many generations.
+  // Small slices fill unevenly, so this samples the ends of many steps.
   add_items(edit filter, 0, filter.forgotten_after())
   var mistakes = 0
   for round in 1..=200 {

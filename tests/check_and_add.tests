@@ -174,20 +174,20 @@ test "replaying the whole window keeps all of it, and doesn't raise the error ra
 
 type Window = Int where 1 <= it <= 40
 type Item = u8 where it < 30
-type Step = add(Item) | give(Item) | restart
-type Steps = List<Step> where it.size <= 200
+type Action = add(Item) | give(Item) | restart
+type Actions = List<Action> where it.size <= 200
 
 test "it keeps its promises when it's mixed with adds and restarts" (
   window: Window,
   seed: u64,
-  steps: Steps,
+  actions: Actions,
 ) {
   var filter = Filter.new(window, each(0.3, 1e-4), limit, seed), steady = copy filter
 
   // `latest` has the number of adds that had counted when each item last came.
   var counted = 0, latest = Map<Item, Int>()
-  for step in steps {
-    match step {
+  for action in actions {
+    match action {
       :add(item) => {
         filter.add([item])
         steady.add([item])

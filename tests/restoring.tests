@@ -106,8 +106,8 @@ type Item = u8 where it < 30
 type PieceSize = Int where 1 <= it <= 120
 type Cuts = List<PieceSize> where 1 <= it.size <= 8
 type Bookmark = List<u8> where it.size <= 200
-type Step = add(Item) | restart(saving: Cuts, restoring: Cuts, bookmark: Bookmark)
-type Steps = List<Step> where it.size <= 200
+type Action = add(Item) | restart(saving: Cuts, restoring: Cuts, bookmark: Bookmark)
+type Actions = List<Action> where it.size <= 200
 
 // The pieces take their sizes from the cuts, in turn.
 fn restarted_in_pieces(filter: Filter, saving: Cuts, restoring: Cuts, bookmark: [u8]) -> Filter {
@@ -135,11 +135,11 @@ fn restarted_in_pieces(filter: Filter, saving: Cuts, restoring: Cuts, bookmark: 
 test "restarts change nothing, however the pieces are cut" (
   window: Window,
   seed: u64,
-  steps: Steps,
+  actions: Actions,
 ) {
   var steady = Filter.new(window, each(0.3, 1e-4), limit, seed), restarting = copy steady
-  for step in steps {
-    match step {
+  for action in actions {
+    match action {
       :add(item) => {
         steady.add([item])
         restarting.add([item])
