@@ -28,7 +28,7 @@ pub fn add_then_continue(edit filter: Filter, item: [u8], later: [List<u8>]) {
   filter.add(item)
   for done, other in later {
     // The filter's record of its latest adds is the end of this stream.
-    invariant filter.was_last_given(later[..done])
+    invariant filter.were_last_added(later[..done])
     invariant if done <= filter.reach() { filter.age(item) is some(age) and age <= done }
 
     filter.add(other)
@@ -44,7 +44,7 @@ fn make_call(edit filter: Filter, call: Call, item: [u8]) {
   }
 }
 
-// Gives an item by either call, and then any mix of calls. Returns how many of those counted.
+// Adds an item by either call, and then makes any mix of calls. Returns how many of those counted.
 pub fn mix_calls(
   edit filter: Filter,
   first: Call,
@@ -70,18 +70,19 @@ pub fn mix_calls(
   proof_only(counted)
 }
 
-// Gives an item to one copy of a filter by `check_and_add`, and to another by `add`.
-pub fn give_or_add(start: Filter, item: [u8]) -> (Filter, Filter) {
+// Calls `check_and_add` on one copy of a filter, and `add` on another.
+pub fn add_by_each_call(start: Filter, item: [u8]) -> (Filter, Filter) {
   // A new item is added in just the same way, as is any other that isn't free.
   claim if not start.has(item) or not start.is_free(item) { result.0.is_same_as(result.1) }
 
-  var given = copy start, added = copy start
-  _ = given.check_and_add(item)
+  var checked = copy start, added = copy start
+  _ = checked.check_and_add(item)
   added.add(item)
-  (given, added)
+  (checked, added)
 }
 
-// Returns the filter after it's given an item once, and after any number of repeats in a row.
+// Returns the filter after one `check_and_add` of an item, and after any number of repeats in a
+// row.
 pub fn storm(start: Filter, item: [u8], repeats: Size) -> (Filter, Filter) {
   claim if not start.is_crowded() { identical(result.1, result.0) }
 
@@ -118,7 +119,7 @@ pub fn storm(start: Filter, item: [u8], repeats: Size) -> (Filter, Filter) {
   (once, stormed)
 }
 
-// Makes a filter with any settings, gives it any mix of calls, and then a storm.
+// Makes a filter with any settings, and runs it through any mix of calls and then a storm.
 pub fn storm_in_new_filter(
   window: Int,
   error_rate: F64,

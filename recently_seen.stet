@@ -20,7 +20,7 @@ must not panic
 
 import crc
 import xxh
-import ./error_rate as rates
+import ./error_bound
 import ./ring { Ring }
 import ./save_body { Body }
 import ./save_format { BookmarkSize, Header, Version, bytes_of, version_in }
@@ -153,7 +153,7 @@ pub fn Filter.check_and_add(edit self, item: [u8]) -> Bool {
 // it would overfill, or never turn again. So there a storm counts until it starts a new slice.
 // Only an earlier release's save has such a ring.
 fn Filter.allows_free_repeats(self) -> Bool {
-  not rates.is_crowded(@ring.shape) or @ring.adds_since_turn == 1
+  not error_bound.is_crowded(@ring.shape) or @ring.adds_since_turn == 1
 }
 
 // Whether the item seems to have been added lately. False means that it certainly wasn't added
@@ -203,7 +203,7 @@ pub fn Filter.bytes(self) -> Int {
 // A bound on the chance that a new item is reported as seen, at the filter's fullest, whether
 // every item is added or just those that weren't seen. A new filter's is at most what was asked
 // for.
-pub fn Filter.error_rate(self) -> F64 { rates.at_fullest(@ring.shape) }
+pub fn Filter.error_rate(self) -> F64 { error_bound.at_fullest(@ring.shape) }
 
 // After this many more adds, nothing is left of an item, and it's as if it had never been added.
 // Between the window and this, it grows less and less likely to be reported.

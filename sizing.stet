@@ -1,6 +1,6 @@
 // Chooses a ring's shape from a window, an error target and a memory limit.
 
-import ./error_rate
+import ./error_bound
 import ./ring { Step, Shape, Spare, SliceWords }
 
 // With fewer steps in a window, an age would say little, and items would fade in large lumps.
@@ -133,10 +133,10 @@ fn shrink(largest: Shape, target: F64) -> Shape {
 // At any target, a ring has to ride out a storm and go on turning. Nearly all of those that a
 // search tries are ruled out by `adding_all`, which is only here for speed.
 fn meets(shape: Shape, target: F64) -> Bool {
-  not error_rate.is_crowded(shape)
-    and not error_rate.can_fill(shape)
-    and error_rate.adding_all(shape) <= target
-    and error_rate.at_fullest(shape) <= target
+  not error_bound.is_crowded(shape)
+    and not error_bound.can_fill(shape)
+    and error_bound.adding_all(shape) <= target
+    and error_bound.at_fullest(shape) <= target
 }
 
 spec fn suits(shape: Shape, window: Int, target: F64) -> Bool {

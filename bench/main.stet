@@ -22,11 +22,11 @@ fn measure(window: Int, error_rate: F64) {
   added = filled + calls
   miss = time(n => { mistakes += Int(filter.has(id(added + n))) })
   hit = time(n => { found += Int(filter.has(id(added - 1 - n * 7919 % window))) })
-  give = time(n => { _ = filter.check_and_add(id(added + n)) })
+  checked = time(n => { _ = filter.check_and_add(id(added + n)) })
   storm = time(_ => { _ = filter.check_and_add(id(added + calls - 1)) })
   Console.print("window {window}, error rate {error_rate}, {filter.bytes().with_commas()} bytes")
   Console.print("  add {add} ns, new item {miss} ns, seen item {hit} ns")
-  Console.print("  check_and_add: new item {give} ns, free repeat {storm} ns")
+  Console.print("  check_and_add: new item {checked} ns, free repeat {storm} ns")
   Console.print("  of {calls}, mistook {mistakes} new items and missed {calls - found} seen ones")
 }
 

@@ -3,7 +3,7 @@
 part of recently_seen
 
 // Whether these items were the filter's latest adds, oldest first.
-internal spec fn Filter.was_last_given(self, items: [List<u8>]) -> Bool {
+internal spec fn Filter.were_last_added(self, items: [List<u8>]) -> Bool {
   kept = min(items.size, @forgotten_after())
   kept <= @latest.size
     and every age in 0..kept { @latest[age] == @full_hash(items[items.size - 1 - age]) }
@@ -17,7 +17,7 @@ internal spec fn Filter.collides_at(self, age: Int, a: [u8], b: [u8]) -> Bool {
 }
 
 internal proof fn low_age_has_a_cause(filter: Filter, item: [u8], later: [List<u8>], age: Int) {
-  require filter.was_last_given(later) and filter.age(item) == some(age)
+  require filter.were_last_added(later) and filter.age(item) == some(age)
   require age + filter.age_step() <= later.size
   claim any other in later[later.size - age - filter.age_step()..] {
     filter.collides_at(age, other, item)

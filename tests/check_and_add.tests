@@ -3,13 +3,10 @@ import recently_seen { Filter }
 import ./helpers/filters { Memory, add_items, count_seen, filter_with, limit, new_filter }
 import ./helpers/saves { earlier_filter, field_of }
 
-fn give_new_items(edit filter: Filter, from: Int, to: Int) {
-  for n in from..to { expect not filter.check_and_add("m{n}") }
-}
-
-fn filter_given(items: Int) -> Filter {
+// The same as `filter_with`, but by `check_and_add`.
+fn checked_filter_with(items: Int) -> Filter {
   var filter = filter_with(0)
-  give_new_items(edit filter, 0, items)
+  for n in 0..items { expect not filter.check_and_add("m{n}") }
   filter
 }
 
@@ -27,12 +24,12 @@ test "it says whether the item was already seen, and adds it" {
 }
 
 test "new items are added just as the plain add would add them" {
-  expect filter_given(3000).save() == filter_with(3000).save()
+  expect checked_filter_with(3000).save() == filter_with(3000).save()
 }
 
 test "a million repeats of one message change no age" {
   set_time_limit(120s)
-  var filter = filter_given(1000)
+  var filter = checked_filter_with(1000)
   before = ages(filter, 0, 1000)
   for _ in 0..1_000_000 { expect filter.check_and_add("m999") }
   expect count_seen(filter, 0, 1000) == 1000 and ages(filter, 0, 1000) == before
@@ -40,7 +37,7 @@ test "a million repeats of one message change no age" {
 }
 
 test "repeats of a few recent messages in turn change no age" {
-  var filter = filter_given(1000)
+  var filter = checked_filter_with(1000)
   before = ages(filter, 0, 1000)
   for _ in 0..10_000 {
     for n in 995..1000 { expect filter.check_and_add("m{n}") }
@@ -59,18 +56,18 @@ test "messages that each come three times keep the whole window, and are then fo
 }
 
 test "a storm pushes the other messages out by the plain add, but not by check_and_add" {
-  var given = filter_with(500), added = filter_with(500)
+  var checked = filter_with(500), added = filter_with(500)
   for n in 0..1500 {
-    expect given.check_and_add("poison") == (n > 0)
+    expect checked.check_and_add("poison") == (n > 0)
     added.add("poison")
   }
 
-  expect count_seen(given, 0, 500) == 500
+  expect count_seen(checked, 0, 500) == 500
   expect count_seen(added, 0, 500) == 0
 }
 
 test "a restored filter rides out a storm" {
-  var filter = Filter.restore(filter_given(1000).save(), limit).0
+  var filter = Filter.restore(checked_filter_with(1000).save(), limit).0
   for _ in 0..5000 { expect filter.check_and_add("m999") }
   expect count_seen(filter, 0, 1000) == 1000
 }
@@ -96,7 +93,7 @@ test "a storm of a message of any age costs at most one add, and renews it in fu
 
 // Each is renewed once, and once more if a step ends meanwhile.
 test "a storm of up to a step of older messages in turn costs less than two adds each" {
-  var filter = filter_given(500 + each(0..26))
+  var filter = checked_filter_with(500 + each(0..26))
   storm = each(2, 5, 26)
   var plain = copy filter
   for _ in 0..100 {
@@ -109,7 +106,7 @@ test "a storm of up to a step of older messages in turn costs less than two adds
 
 test "a storm of a step of messages is ridden out, but a larger one pushes the others out" {
   (size, still_seen) = each((26, 500), (30, 0))
-  var filter = filter_given(500)
+  var filter = checked_filter_with(500)
   for _ in 0..100 {
     for n in 0..size { _ = filter.check_and_add("s{n}") }
   }
@@ -174,7 +171,7 @@ test "replaying the whole window keeps all of it, and doesn't raise the error ra
 
 type Window = Int where 1 <= it <= 40
 type Item = u8 where it < 30
-type Action = add(Item) | give(Item) | restart
+type Action = add(Item) | check_and_add(Item) | restart
 type Actions = List<Action> where it.size <= 200
 
 test "it keeps its promises when it's mixed with adds and restarts" (
@@ -194,7 +191,7 @@ test "it keeps its promises when it's mixed with adds and restarts" (
         counted += 1
         latest[item] = counted
       }
-      :give(item) => {
+      :check_and_add(item) => {
         if steady.age([item]) != 0 { counted += 1 }
         expect filter.check_and_add([item]) == steady.has([item])
         _ = steady.check_and_add([item])

@@ -9,7 +9,7 @@ import ./helpers/saves { field_of, header_size }
 test "at the loosest targets, adding only what wasn't seen meets the target, and never stops" {
   set_time_limit(120s)
   target = each(0.9, 0.99)
-  consumer = each(Consumer.add_unseen, :give_unseen)
+  consumer = each(Consumer.add_unseen, :check_and_add_unseen)
   var filter = Filter.new(1000, target, limit, seed: 7), skipped = 0, last_taken = 0
   for n in 0..3_000_000 {
     if deliver(edit filter, consumer, "m{n}") { skipped += 1 } else { last_taken = n }
@@ -43,8 +43,8 @@ fn deliver_step(edit filter: Filter, consumer: Consumer, edit next: u64) {
     item = next.le_bytes()
     counted += Int(match consumer {
       :add_all => true
-      :give_all => filter.age(item) != 0
-      :add_unseen | :give_unseen => not filter.has(item)
+      :check_and_add_all => filter.age(item) != 0
+      :add_unseen | :check_and_add_unseen => not filter.has(item)
     })
 
     _ = deliver(edit filter, consumer, item)

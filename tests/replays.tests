@@ -43,7 +43,7 @@ test "with the advised window, replays in any order are skipped" (
   consumer: Consumer,
   seed: u64,
 ) {
-  window = if consumer is :add_unseen | :give_unseen { count } else { 2 * count }
+  window = if consumer is :add_unseen | :check_and_add_unseen { count } else { 2 * count }
   var filter = Filter.new(window, 1e-12, limit, seed), rng = random.new(seed)
   for n in 0..past + count { expect not deliver(edit filter, consumer, "m{n}") }
 
