@@ -23,8 +23,9 @@ import xxh
 import ./error_bound
 import ./ring { Ring }
 import ./save_body { Body }
-import ./save_format { BookmarkSize, Header, Version, bytes_of, version_in }
+import ./save_format { BookmarkSize, Header, Version, version_in }
 import ./sizing
+import ./word_bytes { bytes_of }
 
 pub type Refusal = sizing.Refusal
 

@@ -4,7 +4,8 @@ part proofs/save_body
 
 import crc
 import ./ring { Ring }
-import ./save_format { Header, RestoreRefusal, byte_at, bytes_of }
+import ./save_format { Header, RestoreRefusal }
+import ./word_bytes { byte_at }
 
 pub type Body {
   pub readonly header: Header,
@@ -62,7 +63,7 @@ pub fn Body.add(edit self, piece: [u8]) fails RestoreRefusal {
   @bookmark.extend(piece[..from])
   @checksum = crc.crc64(@checksum, piece[..to])
   @ending.extend(piece[to..])
-  save_format.add_word_bytes(edit @words, @header.ring_bytes_before(@at), piece[from..to])
+  word_bytes.pack(edit @words, @header.ring_bytes_before(@at), piece[from..to])
   @at += piece.size
   @given = proof_only(@given + piece)
 }

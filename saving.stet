@@ -60,7 +60,7 @@ pub fn Filter.saver(self, bookmark: [u8] = []) -> Saver fails SaveRefusal {
   header = @header(save_format.latest_version, bookmark_size)
   var front = header.bytes()
   checksum = crc.crc64(save_format.header_checksum(front), bookmark)
-  proof save_format.one_word(header.checksum())
+  proof word_bytes.one_word(header.checksum())
   front.extend(bookmark)
   Saver { header, front, words: @ring.words, at: 0, checksum, seal: header.seal(bookmark) }
 }
@@ -97,13 +97,13 @@ fn Saver.advance_to(edit self, end: Size) -> List<u8> {
 
   from_front = piece.size
   (from, to) = (@header.ring_bytes_before(@at), @header.ring_bytes_before(end))
-  save_format.put_word_bytes(edit piece, @words, from, to)
+  word_bytes.unpack(edit piece, @words, from, to)
   checksum = crc.crc64(@checksum, piece[from_front..])
 
   // Where the ring is cut makes no difference to the checksum at its end.
   spec ring_bytes = bytes_of(@words)
   proof save_format.checksum_carries_on(@checksum, ring_bytes[from..to], ring_bytes[to..])
-  proof save_format.one_word(checksum)
+  proof word_bytes.one_word(checksum)
 
   if end > ring_end {
     ending = checksum.le_bytes()[..] + @seal

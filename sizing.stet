@@ -1,7 +1,7 @@
 // Chooses a ring's shape from a window, an error target and a memory limit.
 
 import ./error_bound
-import ./ring { Step, Shape, Spare, SliceWords }
+import ./ring { Shape, SliceWords, Spare, Step }
 
 // With fewer steps in a window, an age would say little, and items would fade in large lumps.
 const min_steps = 8

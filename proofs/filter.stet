@@ -80,7 +80,7 @@ internal proof fn same_save_same_filter(
 
   header = a.header(version_in(bytes), a_bookmark.size)
   save_format.only_one_header(header, b.header(version_in(bytes), b_bookmark.size), bytes)
-  save_format.same_bytes_same_words(a.ring.words, b.ring.words)
+  word_bytes.same_bytes_same_words(a.ring.words, b.ring.words)
 }
 
 internal proof fn same_header_same_size(
@@ -110,5 +110,5 @@ internal proof fn save_has_right_checksums(filter: Filter, bookmark: [u8], bytes
   header = filter.header(version_in(bytes), bookmark.size)
   covered = bookmark + bytes_of(filter.ring.words)
   save_format.header_is_its_fields(header, bytes)
-  save_format.load_is_word(bytes, header.ring_end(), crc.crc64_of(header.checksum(), covered))
+  word_bytes.load_is_word(bytes, header.ring_end(), crc.crc64_of(header.checksum(), covered))
 }

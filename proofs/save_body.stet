@@ -11,7 +11,7 @@ spec fn Body.has_right_ending(self) -> Bool {
 proof fn sound_body_is_true(body: Body) {
   claim if body.has_right_ending() { body.given == body.header.body(body.bookmark, body.words) }
 
-  if body.at == body.header.save_size() { save_format.load_is_word(body.ending, 0, body.checksum) }
+  if body.at == body.header.save_size() { word_bytes.load_is_word(body.ending, 0, body.checksum) }
 }
 
 proof fn true_body_is_sound(body: Body, bookmark: [u8], words: [u64]) {
@@ -19,6 +19,6 @@ proof fn true_body_is_sound(body: Body, bookmark: [u8], words: [u64]) {
   claim body.has_right_ending()
   claim body.words == words
 
-  save_format.load_is_word(body.ending, 0, body.checksum)
-  save_format.same_bytes_same_words(body.words, words)
+  word_bytes.load_is_word(body.ending, 0, body.checksum)
+  word_bytes.same_bytes_same_words(body.words, words)
 }

@@ -2,26 +2,10 @@
 
 part of save_format
 
-pub proof fn one_word(word: u64) {
-  claim has_le64(bytes_of([word]), 0, word)
-  claim bytes_of([word]) == word.le_bytes()[..]
-}
-
 pub proof fn checksum_carries_on(start: u64, first: [u8], second: [u8]) {
   claim crc.crc64_of(crc.crc64_of(start, first), second) == crc.crc64_of(start, first + second)
 
   if second.size > 0 { checksum_carries_on(start, first, second[..second.size - 1]) }
-}
-
-pub proof fn load_is_word(bytes: [u8], at: Int, word: u64) {
-  require 0 <= at <= bytes.size - 8
-  claim (bytes.load_le64(at) == word) == (bytes[at..at + 8] == bytes_of([word]))
-}
-
-proof fn loads_are_words(bytes: [u8], words: [u64]) {
-  require bytes.size >= 8 * words.size
-  claim (bytes[..8 * words.size] == bytes_of(words))
-    == every at in 0..words.size { bytes.load_le64(8 * at) == words[at] }
 }
 
 pub proof fn header_is_its_fields(header: Header, bytes: [u8]) {
@@ -41,8 +25,8 @@ pub proof fn header_is_its_fields(header: Header, bytes: [u8]) {
       and bytes.load_le64(88) == crc.crc64_of(0, bytes[..88]))
   claim if bytes[..header_size] == header.encoded() { bytes.load_le64(88) == header.checksum() }
 
-  loads_are_words(bytes, header.fields())
-  load_is_word(bytes, 88, header.checksum())
+  word_bytes.loads_are_words(bytes, header.fields())
+  word_bytes.load_is_word(bytes, 88, header.checksum())
 }
 
 pub proof fn only_one_header(a: Header, b: Header, bytes: [u8]) {
@@ -51,13 +35,6 @@ pub proof fn only_one_header(a: Header, b: Header, bytes: [u8]) {
 
   header_is_its_fields(a, bytes)
   header_is_its_fields(b, bytes)
-}
-
-pub proof fn same_bytes_same_words(a: [u64], b: [u64]) {
-  require bytes_of(a) == bytes_of(b)
-  claim a == b
-
-  loads_are_words(bytes_of(a), a)
 }
 
 spec fn checksum_start(bytes: [u8]) -> Int {
