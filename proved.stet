@@ -3,6 +3,7 @@
 import sha256
 import ./recently_seen { Filter }
 import ./save_format { front_of }
+import ./save_version { latest_version, seal_size }
 
 // The filter can be in any state, so this covers an item's first add and each renewal alike. The
 // later items can be anything, including the item itself.
@@ -270,13 +271,13 @@ pub proof fn changed_byte_is_no_save(
     every other_bookmark: [u8] { not other.is_saved_as(changed, other_bookmark) }
   } by {
     if other.is_saved_as(changed, other_bookmark) {
-      recently_seen.save_has_right_checksums(other, other_bookmark, changed)
+      recently_seen.save_passes_its_checks(other, other_bookmark, changed)
     }
   }
 
-  // Every save has the right checksums, and they can't still be right once a byte has changed.
-  recently_seen.save_has_right_checksums(filter, bookmark, saved)
-  save_format.checksums_show_change(saved, at, byte)
+  // Every save's checksums and seal are right, and they can't all be once a byte has changed.
+  recently_seen.save_passes_its_checks(filter, bookmark, saved)
+  save_format.checksums_or_seal_show_change(saved, at, byte)
 }
 
 // Joins the start of one save to the rest of another, as a crash does. If that's a save at all,
@@ -300,10 +301,10 @@ pub proof fn torn_save_keeps_its_bookmark(
 
   claim torn == start or sha256.sha256_of(front_of(torn)) == sha256.sha256_of(front_of(rest))
 
-  recently_seen.save_has_right_checksums(newer, newer_bookmark, start)
-  recently_seen.save_has_right_checksums(older, older_bookmark, rest)
-  recently_seen.save_has_right_checksums(restored, bookmark, torn)
-  if at > rest.size - 32 {
+  recently_seen.save_passes_its_checks(newer, newer_bookmark, start)
+  recently_seen.save_passes_its_checks(older, older_bookmark, rest)
+  recently_seen.save_passes_its_checks(restored, bookmark, torn)
+  if at > rest.size - seal_size(latest_version) {
     recently_seen.same_header_same_size(newer, newer_bookmark, start, restored, bookmark, torn)
     prove front_of(torn) == front_of(start)
   }

@@ -23,7 +23,8 @@ import xxh
 import ./error_bound
 import ./ring { Ring }
 import ./save_body { Body }
-import ./save_format { BookmarkSize, Header, Version, version_in }
+import ./save_format { BookmarkSize, Header, version_in }
+import ./save_version { Version, latest_version, seal_size }
 import ./sizing
 import ./word_bytes { bytes_of }
 

@@ -5,6 +5,7 @@ part proofs/save_body
 import crc
 import ./ring { Ring }
 import ./save_format { Header, RestoreRefusal }
+import ./save_version { seal_of }
 import ./word_bytes { byte_at }
 
 pub type Body {

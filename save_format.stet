@@ -1,24 +1,31 @@
 // The layout of a save, which README.md gives in full: a header, the bookmark, the ring's words, a
-// checksum and a seal. Version 1 has no seal. Every number is 64 bits, little-endian.
+// checksum and a seal. Every number is 64 bits, little-endian. save_version.stet says how the
+// versions differ.
 //
 // Careful: later releases have to read these saves. A change to the layout, or to where an item's
-// bits go in a ring, needs a new version beside these.
+// bits go in a ring, needs a new version.
 
 part proofs/save_format
 
 import crc
 import sha256
 import ./ring { Run, Shape, SliceWords, Spare, Step }
+import ./save_version { Version, has_seal, latest_version, seal_of, seal_size }
 import ./word_bytes { bytes_of }
 
 pub const max_bookmark_size = 4096
 pub const header_size = 96
 pub const checksum_size = 8
 
+// The header is its fields, and then their checksum.
+const fields_size = header_size - checksum_size
+
+// These two fields are also read from bytes that may not have a sound header.
+const version_at = 8
+const bookmark_size_at = 80
+
 // This is "RSFILTER", as a little-endian number.
 const mark: u64 = 0x5245_544c_4946_5352
-
-pub const latest_version = 2
 
 pub type RestoreRefusal =
   | not_a_save
@@ -40,7 +47,6 @@ RestoreRefusal is Shown {
   }
 }
 
-pub type Version = Int where 1 <= it <= latest_version
 pub type Window = Int where it >= 1
 pub type BookmarkSize = Int where 0 <= it <= max_bookmark_size
 
@@ -70,11 +76,7 @@ pub fn Header.ring_start(self) -> Int { header_size + @bookmark_size }
 
 pub fn Header.ring_end(self) -> Int { @ring_start() + @shape.bytes() }
 
-pub fn Header.save_size(self) -> Int { @ring_end() + checksum_size + @seal_size() }
-
-pub fn Header.seal_size(self) -> Int {
-  if @version == 1 { 0 } else { 32 }
-}
+pub fn Header.save_size(self) -> Int { @ring_end() + checksum_size + seal_size(@version) }
 
 // How many of the ring's bytes are among the first `at` of the save.
 pub fn Header.ring_bytes_before(self, at: Size) -> Size {
@@ -86,7 +88,7 @@ pub fn Header.bytes(self) -> List<u8> {
   claim result == @encoded()
 
   var bytes = List<u8>()
-  word_bytes.unpack(edit bytes, @fields(), 0, header_size - checksum_size)
+  word_bytes.unpack(edit bytes, @fields(), 0, fields_size)
   bytes.put_le64(crc.crc64(0, bytes))
   bytes
 }
@@ -134,11 +136,11 @@ pub fn read_header(bytes: [u8], max_bytes: Int) -> Header fails RestoreRefusal {
   if bytes.le64(0) != mark { fail :not_a_save }
 
   // Another version may have another header, so this comes before the checksum.
-  found = bytes.le64(8) else fail :damaged
+  found = bytes.le64(version_at) else fail :damaged
   if Version.of(found) is none { fail :unknown_version(found) }
 
   if bytes.size < header_size { fail :damaged }
-  if crc.crc64(0, bytes[..header_size - checksum_size]) != header_checksum(bytes) { fail :damaged }
+  if crc.crc64(0, bytes[..fields_size]) != header_checksum(bytes) { fail :damaged }
 
   header = read_fields(bytes) else fail :damaged
   if not header.is_consistent() { fail :damaged }
@@ -153,7 +155,7 @@ fn read_fields(bytes: [u8]) -> Header? {
   require bytes.size >= header_size
 
   Header {
-    version: try Version.of(bytes.load_le64(8)),
+    version: try Version.of(bytes.load_le64(version_at)),
     window: try Window.of(bytes.load_le64(16)),
     seed: bytes.load_le64(24),
     shape: Shape {
@@ -164,7 +166,7 @@ fn read_fields(bytes: [u8]) -> Header? {
     },
     newest_slot: try Size.of(bytes.load_le64(64)),
     adds_since_turn: try Size.of(bytes.load_le64(72)),
-    bookmark_size: try BookmarkSize.of(bytes.load_le64(80)),
+    bookmark_size: try BookmarkSize.of(bytes.load_le64(bookmark_size_at)),
   }
 }
 
@@ -173,16 +175,15 @@ fn read_fields(bytes: [u8]) -> Header? {
 pub fn header_checksum(header_bytes: [u8]) -> u64 {
   require header_bytes.size >= header_size
 
-  header_bytes.load_le64(header_size - checksum_size)
+  header_bytes.load_le64(fields_size)
 }
 
-// The seal ties a save's end to its header and bookmark. The checksum can't, since bookmarks are
-// the user's, and many differ in ways that a CRC doesn't show. All that end in their own CRC do.
+// The bytes that end the save, which are none in a version that has no seal.
 pub fn Header.seal(self, bookmark: [u8]) -> List<u8> {
   require bookmark.size == @bookmark_size
-  claim result == @seal_of(bookmark)
+  claim result == seal_of(@version, @front(bookmark))
 
-  if @version == 1 { return [] }
+  if not has_seal(@version) { return [] }
   copy sha256.sha256(@bytes() + bookmark)[..]
 }
 
@@ -192,13 +193,11 @@ pub spec fn Header.checksum(self) -> u64 { crc.crc64_of(0, bytes_of(@fields())) 
 
 pub spec fn Header.encoded(self) -> [u8] { bytes_of(@fields()) + bytes_of([@checksum()]) }
 
-pub spec fn Header.seal_of(self, bookmark: [u8]) -> [u8] {
-  if @version == 1 { [] } else { sha256.sha256_of(@encoded() + bookmark) }
-}
+pub spec fn Header.front(self, bookmark: [u8]) -> [u8] { @encoded() + bookmark }
 
 // The version of a save that begins with these bytes.
 pub spec fn version_in(bytes: [u8]) -> Version {
-  if bytes.get(8) == 1 { 1 } else { latest_version }
+  Version.of(bytes.get(version_at) else 0) else latest_version
 }
 
 // Whether this is a sound header, and the bytes begin with it.
@@ -216,5 +215,5 @@ pub spec fn Header.describes(self, bookmark: [u8], words: [u64]) -> Bool {
 // All that follows the header in a save.
 pub spec fn Header.body(self, bookmark: [u8], words: [u64]) -> [u8] {
   covered = bookmark + bytes_of(words)
-  covered + bytes_of([crc.crc64_of(@checksum(), covered)]) + @seal_of(bookmark)
+  covered + bytes_of([crc.crc64_of(@checksum(), covered)]) + seal_of(@version, @front(bookmark))
 }

@@ -44,7 +44,7 @@ pub type Saver {
 }
   where front.size == header.ring_start()
     and words.size == header.shape.ring_words()
-    and seal.size == header.seal_size()
+    and seal.size == seal_size(header.version)
     and at <= header.save_size()
 
 // Starts a save whose pieces join to `save(bookmark)`.
@@ -57,7 +57,7 @@ pub fn Filter.saver(self, bookmark: [u8] = []) -> Saver fails SaveRefusal {
   }
 
   bookmark_size = BookmarkSize.of(bookmark.size) else fail :bookmark_too_long
-  header = @header(save_format.latest_version, bookmark_size)
+  header = @header(latest_version, bookmark_size)
   var front = header.bytes()
   checksum = crc.crc64(save_format.header_checksum(front), bookmark)
   proof word_bytes.one_word(header.checksum())
@@ -131,7 +131,7 @@ pub spec fn Filter.saved_with(self, bookmark: [u8]) -> [u8] {
   require bookmark.size <= save_format.max_bookmark_size
   claim result.size == @bytes() + bookmark.size + 136
 
-  @saved_in(save_format.latest_version, bookmark)
+  @saved_in(latest_version, bookmark)
 }
 
 // The same, in any version of the format.

@@ -103,9 +103,9 @@ internal proof fn same_header_same_size(
   )
 }
 
-internal proof fn save_has_right_checksums(filter: Filter, bookmark: [u8], bytes: [u8]) {
+internal proof fn save_passes_its_checks(filter: Filter, bookmark: [u8], bytes: [u8]) {
   require filter.is_saved_as(bytes, bookmark)
-  claim save_format.has_right_checksums(bytes)
+  claim save_format.has_right_checksums_and_seal(bytes)
 
   header = filter.header(version_in(bytes), bookmark.size)
   covered = bookmark + bytes_of(filter.ring.words)

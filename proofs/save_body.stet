@@ -5,7 +5,7 @@ part of save_body
 spec fn Body.has_right_ending(self) -> Bool {
   @at == @header.save_size()
     and @ending.le64(0) == @checksum
-    and @ending[save_format.checksum_size..] == @header.seal_of(@bookmark)
+    and @ending[save_format.checksum_size..] == seal_of(@header.version, @header.front(@bookmark))
 }
 
 proof fn sound_body_is_true(body: Body) {
