@@ -211,11 +211,17 @@ pub fn restart(filter: Filter, bookmark: [u8], max_bytes: Int) -> (Filter, List<
 // too.
 pub proof fn saves_compare_filters(a: Filter, a_bookmark: [u8], b: Filter, b_bookmark: [u8]) {
   require a_bookmark.size <= 4096 and b_bookmark.size <= 4096
-  claim (a.saved_with(a_bookmark) == b.saved_with(b_bookmark))
+  claim (a.saved_in_latest_version(a_bookmark) == b.saved_in_latest_version(b_bookmark))
     == (a.is_same_as(b) and a_bookmark == b_bookmark)
 
-  if a.saved_with(a_bookmark) == b.saved_with(b_bookmark) {
-    recently_seen.same_save_same_filter(a, a_bookmark, b, b_bookmark, a.saved_with(a_bookmark))
+  if a.saved_in_latest_version(a_bookmark) == b.saved_in_latest_version(b_bookmark) {
+    recently_seen.same_save_same_filter(
+      a,
+      a_bookmark,
+      b,
+      b_bookmark,
+      a.saved_in_latest_version(a_bookmark),
+    )
   }
 }
 
@@ -245,12 +251,12 @@ pub fn continue_both(edit first: Filter, edit second: Filter, later: [(Call, Lis
 
 // A restore only accepts some filter's save, so these two show that it refuses the damage.
 pub proof fn wrong_length_is_no_save(filter: Filter, bookmark: [u8], saved: [u8], bytes: [u8]) {
-  require filter.is_saved_as(saved, bookmark)
+  require filter.is_saved_in_some_version(saved, bookmark)
   require bytes.size != saved.size and (bytes.is_prefix_of(saved) or saved.is_prefix_of(bytes))
   claim every other: Filter {
-    every other_bookmark: [u8] { not other.is_saved_as(bytes, other_bookmark) }
+    every other_bookmark: [u8] { not other.is_saved_in_some_version(bytes, other_bookmark) }
   } by {
-    if other.is_saved_as(bytes, other_bookmark) {
+    if other.is_saved_in_some_version(bytes, other_bookmark) {
       recently_seen.same_header_same_size(filter, bookmark, saved, other, other_bookmark, bytes)
     }
   }
@@ -263,14 +269,14 @@ pub proof fn changed_byte_is_no_save(
   at: Int,
   byte: u8,
 ) {
-  require filter.is_saved_as(saved, bookmark)
+  require filter.is_saved_in_some_version(saved, bookmark)
   require 0 <= at < saved.size and byte != saved[at]
 
   spec changed = saved.with_item_at(at, byte)
   claim every other: Filter {
-    every other_bookmark: [u8] { not other.is_saved_as(changed, other_bookmark) }
+    every other_bookmark: [u8] { not other.is_saved_in_some_version(changed, other_bookmark) }
   } by {
-    if other.is_saved_as(changed, other_bookmark) {
+    if other.is_saved_in_some_version(changed, other_bookmark) {
       recently_seen.save_passes_its_checks(other, other_bookmark, changed)
     }
   }
@@ -293,11 +299,11 @@ pub proof fn torn_save_keeps_its_bookmark(
 ) {
   require newer_bookmark.size <= 4096 and older_bookmark.size <= 4096
 
-  spec start = newer.saved_with(newer_bookmark)
-  spec rest = older.saved_with(older_bookmark)
+  spec start = newer.saved_in_latest_version(newer_bookmark)
+  spec rest = older.saved_in_latest_version(older_bookmark)
   spec torn = start[..min(at, start.size)] + rest[min(at, min(start.size, rest.size))..]
 
-  require restored.is_saved_as(torn, bookmark)
+  require restored.is_saved_in_some_version(torn, bookmark)
 
   claim torn == start or sha256.sha256_of(front_of(torn)) == sha256.sha256_of(front_of(rest))
 

@@ -8,12 +8,12 @@ pub type RestoreRefusal = save_format.RestoreRefusal
 pub fn Filter.restore(saved: [u8], max_bytes: Int) -> (Filter, List<u8>) fails RestoreRefusal {
   // It only accepts the very bytes that the filter it returns would be saved as, in their version.
   claim if succeeds {
-    result.0.bytes() <= max_bytes and result.0.is_saved_as(saved, result.1)
+    result.0.bytes() <= max_bytes and result.0.is_saved_in_some_version(saved, result.1)
   }
 
   claim every filter: Filter {
     every bookmark: [u8] {
-      if filter.is_saved_as(saved, bookmark) {
+      if filter.is_saved_in_some_version(saved, bookmark) {
         least = filter.bytes()
         if least <= max_bytes { succeeds } else { fails :needs_more_memory(least) }
       }
@@ -59,7 +59,10 @@ pub fn Restorer.add(edit self, piece: [u8]) fails RestoreRefusal {
   claim every filter: Filter {
     every bookmark: [u8] {
       every rest: [u8] {
-        if filter.is_saved_as(@given + rest, bookmark) and filter.bytes() <= @max_bytes { succeeds }
+        if filter.is_saved_in_some_version(@given + rest, bookmark)
+            and filter.bytes() <= @max_bytes {
+          succeeds
+        }
       }
     }
   }
@@ -111,12 +114,12 @@ fn Stage.add(edit self, piece: [u8], max_bytes: Int, earlier: ProofOnly<List<u8>
 pub fn Restorer.finish(take self) -> (Filter, List<u8>) fails RestoreRefusal {
   // These are the claims of `Filter.restore`, however the bytes were cut.
   claim if succeeds {
-    result.0.bytes() <= @max_bytes and result.0.is_saved_as(@given, result.1)
+    result.0.bytes() <= @max_bytes and result.0.is_saved_in_some_version(@given, result.1)
   }
 
   claim every filter: Filter {
     every bookmark: [u8] {
-      if filter.is_saved_as(@given, bookmark) {
+      if filter.is_saved_in_some_version(@given, bookmark) {
         least = filter.bytes()
         if least <= @max_bytes { succeeds } else { fails :needs_more_memory(least) }
       }

@@ -19,7 +19,7 @@ pub fn Filter.save(self, bookmark: [u8] = []) -> List<u8> fails SaveRefusal {
   claim if bookmark.size > 4096 {
     fails :bookmark_too_long
   } else {
-    succeeds and result == @saved_with(bookmark)
+    succeeds and result == @saved_in_latest_version(bookmark)
   }
 
   var saver = @saver(bookmark)
@@ -53,7 +53,7 @@ pub fn Filter.saver(self, bookmark: [u8] = []) -> Saver fails SaveRefusal {
   claim if bookmark.size > 4096 {
     fails :bookmark_too_long
   } else {
-    succeeds and result.remaining() == @saved_with(bookmark)
+    succeeds and result.remaining() == @saved_in_latest_version(bookmark)
   }
 
   bookmark_size = BookmarkSize.of(bookmark.size) else fail :bookmark_too_long
@@ -126,16 +126,16 @@ fn Filter.header(self, version: Version, bookmark_size: BookmarkSize) -> Header 
   }
 }
 
-// The bytes of the filter's save.
-pub spec fn Filter.saved_with(self, bookmark: [u8]) -> [u8] {
+// The bytes that `save` gives.
+pub spec fn Filter.saved_in_latest_version(self, bookmark: [u8]) -> [u8] {
   require bookmark.size <= save_format.max_bookmark_size
   claim result.size == @bytes() + bookmark.size + 136
 
-  @saved_in(latest_version, bookmark)
+  @saved_in_version(latest_version, bookmark)
 }
 
-// The same, in any version of the format.
-spec fn Filter.saved_in(self, version: Version, bookmark: [u8]) -> [u8] {
+// The bytes that a release which wrote this version would give.
+spec fn Filter.saved_in_version(self, version: Version, bookmark: [u8]) -> [u8] {
   require bookmark.size <= save_format.max_bookmark_size
   claim version_in(result) == version
 
@@ -143,9 +143,10 @@ spec fn Filter.saved_in(self, version: Version, bookmark: [u8]) -> [u8] {
   header.encoded() + header.body(bookmark, @ring.words)
 }
 
-// Whether the bytes are the filter's save, by this release or an earlier one.
-pub spec fn Filter.is_saved_as(self, bytes: [u8], bookmark: [u8]) -> Bool {
-  bookmark.size <= save_format.max_bookmark_size and bytes == @saved_in(version_in(bytes), bookmark)
+// Whether the bytes are the filter's save, in whichever version they say that they have.
+pub spec fn Filter.is_saved_in_some_version(self, bytes: [u8], bookmark: [u8]) -> Bool {
+  bookmark.size <= save_format.max_bookmark_size
+    and bytes == @saved_in_version(version_in(bytes), bookmark)
 }
 
 // The bytes that haven't been given out yet.

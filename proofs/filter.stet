@@ -75,7 +75,8 @@ internal proof fn same_save_same_filter(
   b_bookmark: [u8],
   bytes: [u8],
 ) {
-  require a.is_saved_as(bytes, a_bookmark) and b.is_saved_as(bytes, b_bookmark)
+  require a.is_saved_in_some_version(bytes, a_bookmark)
+    and b.is_saved_in_some_version(bytes, b_bookmark)
   claim a.is_same_as(b) and a_bookmark == b_bookmark
 
   header = a.header(version_in(bytes), a_bookmark.size)
@@ -91,7 +92,8 @@ internal proof fn same_header_same_size(
   b_bookmark: [u8],
   b_bytes: [u8],
 ) {
-  require a.is_saved_as(a_bytes, a_bookmark) and b.is_saved_as(b_bytes, b_bookmark)
+  require a.is_saved_in_some_version(a_bytes, a_bookmark)
+    and b.is_saved_in_some_version(b_bytes, b_bookmark)
   require a_bytes[..save_format.header_size] == b_bytes[..save_format.header_size]
   claim a_bytes.size == b_bytes.size
 
@@ -104,7 +106,7 @@ internal proof fn same_header_same_size(
 }
 
 internal proof fn save_passes_its_checks(filter: Filter, bookmark: [u8], bytes: [u8]) {
-  require filter.is_saved_as(bytes, bookmark)
+  require filter.is_saved_in_some_version(bytes, bookmark)
   claim save_format.has_right_checksums_and_seal(bytes)
 
   header = filter.header(version_in(bytes), bookmark.size)
