@@ -36,10 +36,6 @@ pub fn adding_all(shape: Shape) -> F64 {
 // item, and if those are left out, the ring never turns again.
 pub fn can_fill(shape: Shape) -> Bool { shape.run * shape.step >= 64 * shape.slice_words }
 
-// Whether a slice has under 3 bits for each add in a step, which takes an error rate over
-// 0.7. So many new hashes then match the newest run that repeats of age 0 can't all be free.
-pub fn is_crowded(shape: Shape) -> Bool { 64 * shape.slice_words < 3 * shape.step }
-
 // An item that has the same hash as one in the ring matches, however large the slices are.
 fn same_hash(shape: Shape) -> F64 { F64(shape.slices() * shape.step) / hash_count }
 

@@ -103,7 +103,8 @@ test "a ring that's only just crowded has an error rate over 0.7" {
   slice_words = each(1, 3, 1000, 1 << 30)
   step = 64 * slice_words / 3 + 1
   shape = Shape { run: each(1..=ring.max_run), spare: 8, step, slice_words }
-  expect is_crowded(shape) and not is_crowded(Shape { ..shape, step: step - 1 })
+  expect not sizing.has_room_for_free_repeats(shape)
+  expect sizing.has_room_for_free_repeats(Shape { ..shape, step: step - 1 })
   expect adding_all(shape) > 0.7
 }
 
@@ -136,6 +137,6 @@ test "the bound allows for mistaken matches that don't count" {
   target = each(1e-6, 1e-3, 0.01, 0.1, 0.38, 0.7, 0.75, 0.87, 0.99)
   shape = chosen_shape(window, target, each(Memory.all))
   exact = exact_chance_with(shape, step_with_free_matches(shape))
-  expect not is_crowded(shape)
+  expect sizing.has_room_for_free_repeats(shape)
   expect exact <= at_fullest(shape)
 }

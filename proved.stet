@@ -82,38 +82,18 @@ pub fn add_by_each_call(start: Filter, item: [u8]) -> (Filter, Filter) {
   (checked, added)
 }
 
-// Returns the filter after one `check_and_add` of an item, and after any number of repeats in a
-// row.
+// Returns the filter after one `check_and_add` of an item, and after any number of repeats too.
 pub fn storm(start: Filter, item: [u8], repeats: Size) -> (Filter, Filter) {
   claim if not start.is_crowded() { identical(result.1, result.0) }
-
-  // Even in a crowded filter, another item loses at most one more step of its window.
-  claim every other: [u8] {
-    if result.0.age(other) is some(before) and before + start.age_step() <= start.reach() {
-      result.1.age(other) is some(after) and after <= before + start.age_step()
-    }
-  }
 
   var once = copy start
   _ = once.check_and_add(item)
 
   var stormed = copy once
-  spec var counted = 0
   for _ in 0..repeats {
-    invariant stormed.age(item) == 0 and stormed.has_same_shape(start)
-
     // The first call left the item at age 0, so every repeat is free.
     invariant if not start.is_crowded() { identical(stormed, once) }
 
-    // In a crowded filter, they only count until one starts a new slice.
-    invariant 0 <= counted and counted + stormed.repeats_left_to_count() <= start.age_step()
-    invariant every other: [u8] {
-      if once.age(other) is some(before) and before + counted <= start.reach() {
-        stormed.age(other) is some(after) and after <= before + counted
-      }
-    }
-
-    spec counted += Int(not stormed.is_free(item))
     _ = stormed.check_and_add(item)
   }
 
@@ -137,6 +117,38 @@ pub fn storm_in_new_filter(
   for (call, other) in earlier { make_call(edit filter, call, other) }
 
   storm(filter, item, repeats)
+}
+
+// Makes the calls of `storm`, in a filter that may be crowded.
+pub fn storm_in_any_filter(start: Filter, item: [u8], repeats: Size) -> (Filter, Filter) {
+  // The repeats cost another item at most one more step of its window.
+  claim every other: [u8] {
+    if result.0.age(other) is some(before) and before + start.age_step() <= start.reach() {
+      result.1.age(other) is some(after) and after <= before + start.age_step()
+    }
+  }
+
+  var once = copy start
+  _ = once.check_and_add(item)
+
+  var stormed = copy once
+  spec var counted = 0
+  for _ in 0..repeats {
+    invariant stormed.age(item) == 0 and stormed.has_same_shape(start)
+
+    // They only count until one turns the ring.
+    invariant 0 <= counted and counted + stormed.repeats_left_to_count() <= start.age_step()
+    invariant every other: [u8] {
+      if once.age(other) is some(before) and before + counted <= start.reach() {
+        stormed.age(other) is some(after) and after <= before + counted
+      }
+    }
+
+    spec counted += Int(not stormed.is_free(item))
+    _ = stormed.check_and_add(item)
+  }
+
+  (once, stormed)
 }
 
 // Runs a filter through two streams that have different pasts of the same length, and then the same

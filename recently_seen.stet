@@ -14,7 +14,7 @@
 
 pub module
 
-part saving, restoring, proofs/filter
+part saving, restoring, crowding, proofs/filter
 
 must not panic
 
@@ -132,8 +132,8 @@ pub fn Filter.add(edit self, item: [u8]) {
 
 // Returns what `has` would, and remembers the item for a whole window from now. A repeat whose age
 // is 0 is free: it doesn't count as an add, so a storm of them makes nothing else older. Any other
-// item counts, just as it does for `add`. If the filter came from a save of version 1, made at an
-// error rate over 0.7, some repeats of age 0 may count too.
+// item counts, just as it does for `add`. An earlier release's save can have an exception,
+// which crowding.stet explains.
 //
 // Careful: if you handle the item after this call, and that fails, its retry looks like a repeat.
 pub fn Filter.check_and_add(edit self, item: [u8]) -> Bool {
@@ -142,20 +142,13 @@ pub fn Filter.check_and_add(edit self, item: [u8]) -> Bool {
   claim result == (old self).has(item)
   claim @age(item) == 0
   claim if (old self).is_free(item) { identical(self, old self) }
-  claim @is_free(item) or @is_crowded()
+  claim if not @is_crowded() { @is_free(item) }
 
   // An item of age 0 has all the bits that an add would set. An older one has to be written again
   // to be renewed, and that has to count, since a slice only has room for so many items.
   age = @age(item)
-  if age != 0 or not @allows_free_repeats() { @add(item) }
+  if age != 0 or @must_count_repeats() { @add(item) }
   age is not none
-}
-
-// A new item that's mistaken for one of age 0 is free too. In a crowded ring, so many would be that
-// it would overfill, or never turn again. So there a storm counts until it starts a new slice.
-// Only an earlier release's save has such a ring.
-fn Filter.allows_free_repeats(self) -> Bool {
-  not error_bound.is_crowded(@ring.shape) or @ring.adds_since_turn == 1
 }
 
 // Whether the item seems to have been added lately. False means that it certainly wasn't added
@@ -220,12 +213,10 @@ fn Filter.hash(self, item: [u8]) -> u64 {
 // The age up to which an item's run is sure to be whole. It's the window, rounded up to a step.
 pub spec fn Filter.reach(self) -> Int { @ring.shape.spare * @ring.shape.step }
 
-// Whether the slices are so full that some repeats of age 0 have to count.
-pub spec fn Filter.is_crowded(self) -> Bool { 64 * @ring.shape.slice_words < 3 * @age_step() }
-
-// Whether `check_and_add` would leave this item out of the count.
+// Whether `check_and_add` would leave this item out of the count. In a new filter, that's just
+// whether its age is 0.
 pub spec fn Filter.is_free(self, item: [u8]) -> Bool {
-  @age(item) == 0 and (not @is_crowded() or @ring.adds_since_turn == 1)
+  @age(item) == 0 and @repeats_left_to_count() == 0
 }
 
 // The claims hash an item for themselves, so that they'd notice if `hash` left out any of it.

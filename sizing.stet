@@ -133,11 +133,15 @@ fn shrink(largest: Shape, target: F64) -> Shape {
 // At any target, a ring has to ride out a storm and go on turning. Nearly all of those that a
 // search tries are ruled out by `adding_all`, which is only here for speed.
 fn meets(shape: Shape, target: F64) -> Bool {
-  not error_bound.is_crowded(shape)
+  has_room_for_free_repeats(shape)
     and not error_bound.can_fill(shape)
     and error_bound.adding_all(shape) <= target
     and error_bound.at_fullest(shape) <= target
 }
+
+// Whether a slice has at least 3 bits for each add in a step. Few enough new items are then
+// mistaken for repeats of age 0 that all of those can be free.
+pub fn has_room_for_free_repeats(shape: Shape) -> Bool { 64 * shape.slice_words >= 3 * shape.step }
 
 spec fn suits(shape: Shape, window: Int, target: F64) -> Bool {
   window <= shape.spare * shape.step < window + shape.step

@@ -37,11 +37,6 @@ internal spec fn Filter.has_same_shape(self, other: Filter) -> Bool {
   @ring.shape == other.ring.shape
 }
 
-// The most repeats of a storm that can still count, in a crowded filter.
-internal spec fn Filter.repeats_left_to_count(self) -> Int {
-  if @ring.adds_since_turn == 1 { 0 } else { @age_step() - @ring.adds_since_turn + 1 }
-}
-
 // Whether the two have the same settings and start, and are at the same point in a lap of their
 // rings.
 internal spec fn Filter.is_in_step_with(self, other: Filter) -> Bool {
