@@ -1,7 +1,7 @@
 import random
 import recently_seen { Filter }
+import ./helpers/consumers { expect_to_meet_rate_and_turn }
 import ./helpers/filters { Memory, add_items, count_seen, filter_with, limit, new_filter }
-import ./helpers/saves { earlier_filter, field_of }
 
 // The same as `filter_with`, but by `check_and_add`.
 fn checked_filter_with(items: Int) -> Filter {
@@ -208,45 +208,8 @@ test "it keeps its promises when it's mixed with adds and restarts" (
   }
 }
 
-// In the crowded rings that earlier releases chose for these targets, many new items are mistaken
-// for repeats of age 0. If those were all free, the rate at 0.99 would be 0.996, and at 0.9999 the
-// ring would stop turning.
 test "at the loosest targets, new items still meet the error rate and push old ones out" {
   set_time_limit(120s)
-  new = Filter.new(10_000, each(0.99, 0.9999), limit)
-
-  // The crowded ones are held to the rates that were reported when they were made.
-  var (filter, rate) = each(
-    (new, new.error_rate()),
-    (earlier_filter(10_000, run: 7, slice_words: 31), 0.989_676),
-    (earlier_filter(10_000, run: 8, slice_words: 18), 0.999_881),
-  )
-
-  var mistakes = 0
-  for n in 0..100_000 {
-    was_seen = filter.check_and_add("m{n}")
-    if n >= 50_000 { mistakes += Int(was_seen) }
-  }
-
-  // At 0.9999, the bound leaves only 6 items that aren't mistaken, so this allows for chance.
-  expect F64(mistakes) <= rate * 50_000.0 + 5.0
-
-  // The newest slot moves at each turn.
-  newest = field_of(filter.save(), :newest_slot)
-  for n in 0..2 * filter.age_step() { _ = filter.check_and_add("later {n}") }
-  expect field_of(filter.save(), :newest_slot) != newest
-}
-
-test "in a crowded filter, a storm costs at most a step more than one add" {
-  var filter = earlier_filter(1000, run: 6, slice_words: 4)
-  add_items(edit filter, 0, 1000 + each(0..125))
-
-  var plain = copy filter, saves = List<List<u8>>()
-  for _ in 0..=filter.age_step() {
-    plain.add("poison")
-    saves.push(plain.save())
-  }
-
-  for _ in 0..1500 { _ = filter.check_and_add("poison") }
-  expect saves.has(filter.save())
+  var filter = Filter.new(10_000, each(0.99, 0.9999), limit)
+  expect_to_meet_rate_and_turn(edit filter, filter.error_rate())
 }

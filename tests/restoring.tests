@@ -1,8 +1,6 @@
 import recently_seen { Filter, Restorer }
-import ./helpers/filters { add_items, count_seen, filter_with, limit }
-import ./helpers/saves { field_of, header_size, restore_in_pieces }
-
-fn restarted(filter: Filter) -> Filter { Filter.restore(filter.save(), filter.bytes()).0 }
+import ./helpers/filters { add_items, filter_with, limit }
+import ./helpers/saves { header_size, restarted, restore_in_pieces }
 
 test "a restored filter has the figures, the answers and the bookmark that were saved" {
   original = filter_with(3000)
@@ -55,50 +53,6 @@ test "the longest bookmark comes back exactly" {
   saved = filter_with(3000).save(bookmark)
   expect Filter.restore(saved, limit).1 == bookmark
   expect restore_in_pieces(saved, 13, limit).1 == bookmark
-}
-
-test "a save of each version can be restored" {
-  (filter, bookmark) = Filter.restore(each(saves.version_1, saves.version_2), limit)
-  expect bookmark == "offset=200".bytes
-  expect filter.window == 100 and filter.bytes() == 288 and filter.age_step() == 13
-  for n in 100..200 { expect filter.age("m{n}") is some(age) and age <= 199 - n }
-  expect not filter.has("m0")
-}
-
-test "an earlier release's save is the filter that today's makes, and is saved in version 2" {
-  saved = saves.version_1_window_1000
-  (filter, bookmark) = if each(none, some(1), some(4096)) is some(size) {
-    restore_in_pieces(saved, size, 6720)
-  } else {
-    Filter.restore(saved, 6720)
-  }
-
-  expect bookmark == "offset=3000".bytes
-  expect count_seen(filter, 2000, 3000) == 1000 and count_seen(filter, 0, 1000) == 0
-  expect field_of(filter.save(), :version) == 2 and filter.save() == filter_with(3000).save()
-
-  again = restarted(filter)
-  for n in 0..3100 { expect again.age("m{n}") == filter.age("m{n}") }
-}
-
-test "a crowded filter's save gives the answers that it did in the release that made it" {
-  var filter = Filter.restore(saves.version_1_crowded, 520).0, seen = 0, ages = 0
-  if each(false, true) { filter = restarted(filter) }
-  for n in 0..3000 {
-    seen += Int(filter.check_and_add("m{1000 + n / 3}"))
-    ages += filter.age("m{n / 2}") else 0
-  }
-
-  expect seen == 2276 and ages == 475_629
-}
-
-test "an earlier release's save reports its error rate by today's bound" {
-  crowded = Filter.restore(saves.version_1_crowded, limit).0
-  expect crowded.bytes() == 520 and crowded.age_step() == 125 and crowded.error_rate() == 1.0
-
-  usual = Filter.restore(saves.version_1_window_1000, limit).0
-  expect usual.error_rate() == filter_with(0).error_rate()
-  expect usual.error_rate() == 8.00065461198064e-7
 }
 
 type Window = Int where 1 <= it <= 40

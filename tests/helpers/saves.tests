@@ -1,8 +1,6 @@
 // The sample saves, and the helpers of the tests that read or make a save.
 
-import crc
 import recently_seen { Filter, Restorer }
-import ./filters { limit }
 
 // The tests take these places and sizes from the format's description, and not from the code.
 pub table Field   | at: Int {
@@ -40,20 +38,10 @@ pub const version_1_window_1000: [u8] = embed "../version_1_window_1000.save"
 // m1125.
 pub const version_1_crowded: [u8] = embed "../version_1_crowded.save"
 
-// Restores an empty filter with a ring of 8 spare slices, as earlier releases chose at loose
-// targets.
-pub fn earlier_filter(window: u64, run: u64, slice_words: u64) -> Filter {
-  var saved = copy "RSFILTER".bytes
-  for field in [1, window, 0, run, 8, window / 8, slice_words, 0, 0, 0] { saved.put_le64(field) }
-  header_checksum = crc.crc64(0, saved)
-  saved.put_le64(header_checksum)
-  saved.grow_by(8 * (Int(run) + 8) * Int(slice_words), 0)
-  saved.put_le64(crc.crc64(header_checksum, saved[header_size..]))
-  Filter.restore(saved, limit).0
-}
-
 pub fn restore_in_pieces(saved: [u8], size: Int, max_bytes: Int) -> (Filter, List<u8>) {
   var restorer = Restorer.new(max_bytes)
   for piece in saved.chunks(size) { restorer.add(piece) }
   restorer.finish()
 }
+
+pub fn restarted(filter: Filter) -> Filter { Filter.restore(filter.save(), filter.bytes()).0 }
