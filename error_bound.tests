@@ -44,8 +44,8 @@ test "the bound is never under the exact chance, and is close to it where that's
   }
 
   exact = exact_chance(shape)
-  bound = adding_all(shape)
-  expect at_fullest(shape) >= exact * (1.0 - 1e-9)
+  bound = if_all_are_added(shape)
+  expect for_any_consumer(shape) >= exact * (1.0 - 1e-9)
   expect (exact_chance_by_streaks(shape) - exact).abs() <= exact * 1e-9
   expect bound >= exact * (1.0 - 1e-9)
   if exact < 0.1 { expect bound <= exact * 1.05 }
@@ -62,7 +62,7 @@ test "the bound is never under the exact chance on a long ring, or on huge slice
   bits_per_add = each(1, 2, 40)
   slice_words = (run * step * bits_per_add).ceil_div(64)
   shape = Shape { run, spare: each(8, 330, ring.max_spare), step, slice_words }
-  expect at_fullest(shape) >= exact_chance_by_streaks(shape) * (1.0 - 1e-9)
+  expect for_any_consumer(shape) >= exact_chance_by_streaks(shape) * (1.0 - 1e-9)
 }
 
 fn chosen_shape(window: Int, target: F64, memory: Memory) -> Shape {
@@ -76,12 +76,12 @@ test "a chosen ring's exact chance meets the target, and the bound is close to i
   same_hash = F64((shape.run + shape.spare) * shape.step) * F64(2).powi(-64)
   exact = exact_chance_by_streaks(shape) + same_hash
   expect exact <= target
-  expect exact * (1.0 - 1e-9) <= at_fullest(shape) <= exact * 1.01
+  expect exact * (1.0 - 1e-9) <= for_any_consumer(shape) <= exact * 1.01
 }
 
 test "the largest slices still leave the chance that two items have the same hash" {
   shape = Shape { run: 80, spare: 48, step: 1 << 25, slice_words: 1 << 45 }
-  expect at_fullest(shape) == F64(2).powi(-32)
+  expect for_any_consumer(shape) == F64(2).powi(-32)
 }
 
 // With just one slice in a run, an item that isn't seen always sets a new bit.
@@ -89,12 +89,12 @@ test "the bound allows for every add setting a new bit, where a consumer can bri
   shape = Shape { run: 1, spare: each(1, 8), step: each(1, 20, 63), slice_words: each(1, 30) }
   fill = F64(shape.step) / F64(64 * shape.slice_words)
   exact = chances.of_a_run(1, List.filled(shape.slices(), fill))
-  expect at_fullest(shape) >= exact * (1.0 - 1e-9)
+  expect for_any_consumer(shape) >= exact * (1.0 - 1e-9)
 }
 
 test "a ring whose slices can fill may come to see everything" {
   shape = Shape { run: 4, spare: 8, step: 16, slice_words: 1 }
-  expect at_fullest(shape) == 1.0 and adding_all(shape) < 1.0
+  expect for_any_consumer(shape) == 1.0 and if_all_are_added(shape) < 1.0
 }
 
 // A step that's over a third of a slice is at least 22, so there are at least 8 in a window.
@@ -105,7 +105,7 @@ test "a ring that's only just crowded has an error rate over 0.7" {
   shape = Shape { run: each(1..=ring.max_run), spare: 8, step, slice_words }
   expect not sizing.has_room_for_free_repeats(shape)
   expect sizing.has_room_for_free_repeats(Shape { ..shape, step: step - 1 })
-  expect adding_all(shape) > 0.7
+  expect if_all_are_added(shape) > 0.7
 }
 
 // Returns how many new hashes a step takes in, if those that match the newest run aren't
@@ -138,5 +138,5 @@ test "the bound allows for mistaken matches that don't count" {
   shape = chosen_shape(window, target, each(Memory.all))
   exact = exact_chance_with(shape, step_with_free_matches(shape))
   expect sizing.has_room_for_free_repeats(shape)
-  expect exact <= at_fullest(shape)
+  expect exact <= for_any_consumer(shape)
 }

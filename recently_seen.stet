@@ -198,7 +198,7 @@ pub fn Filter.bytes(self) -> Int {
 // A bound on the chance that a new item is reported as seen, at the filter's fullest, whether
 // every item is added or just those that weren't seen. A new filter's is at most what was asked
 // for.
-pub fn Filter.error_rate(self) -> F64 { error_bound.at_fullest(@ring.shape) }
+pub fn Filter.error_rate(self) -> F64 { error_bound.for_any_consumer(@ring.shape) }
 
 // After this many more adds, nothing is left of an item, and it's as if it had never been added.
 // Between the window and this, it grows less and less likely to be reported.

@@ -130,13 +130,17 @@ fn shrink(largest: Shape, target: F64) -> Shape {
   best
 }
 
-// At any target, a ring has to ride out a storm and go on turning. Nearly all of those that a
-// search tries are ruled out by `adding_all`, which is only here for speed.
+// At any target, a ring has to ride out a storm, go on turning and meet the bound.
 fn meets(shape: Shape, target: F64) -> Bool {
-  has_room_for_free_repeats(shape)
-    and not error_bound.can_fill(shape)
-    and error_bound.adding_all(shape) <= target
-    and error_bound.at_fullest(shape) <= target
+  if not has_room_for_free_repeats(shape) { return false }
+
+  // The bound would refuse such a ring too, since it's then 1. Asking first is far quicker, and
+  // shows the prover that a new filter's slices can't fill.
+  if error_bound.can_fill(shape) { return false }
+
+  // The first of these is only here for speed. It rules out nearly all the rings that a search
+  // tries.
+  error_bound.if_all_are_added(shape) <= target and error_bound.for_any_consumer(shape) <= target
 }
 
 // Whether a slice has at least 3 bits for each add in a step. Few enough new items are then

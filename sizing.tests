@@ -10,7 +10,7 @@ test "a shape covers the window and meets the target, right down to the least me
     shape = choose_shape(window, target, limit)
     expect shape.spare * shape.step >= window
     expect shape.step <= window.ceil_div(8)
-    expect error_bound.at_fullest(shape) <= target
+    expect error_bound.for_any_consumer(shape) <= target
     expect least <= 8 * (shape.run + shape.spare) * shape.slice_words <= limit
     expect shape.bytes() <= least + least / 4
   }
@@ -31,7 +31,7 @@ fn ring_that_fits(window: Int, target: F64, limit: Int) -> Shape? {
       slice_words = SliceWords.of(limit / 8 / (run + spare)) else break
       shape = Shape { run, spare, step, slice_words }
       if 64 * slice_words < 3 * step { continue }
-      if error_bound.at_fullest(shape) <= target { return shape }
+      if error_bound.for_any_consumer(shape) <= target { return shape }
     }
   }
 
