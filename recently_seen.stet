@@ -60,33 +60,40 @@ pub type Filter {
 // order, takes a window of 2N.
 pub fn Filter.new(window: Int, error_rate: F64, max_bytes: Int, seed: u64 = 0) -> Filter
     fails Refusal {
+  // Sizing: these two refusals are given just when they apply. proved/sizing.stet has the others.
+  claim (fails :window_not_positive) == (window < 1)
+  claim (fails :error_rate_out_of_range) == (window >= 1 and not (0.0 < error_rate < 1.0))
+
+  // Sizing: the filter is what was asked for.
   claim if succeeds {
-    result.window == window and result.bytes() <= max_bytes and result.error_rate() <= error_rate
+    result.window == window
+      and result.seed == seed
+      and result.bytes() <= max_bytes
+      and result.error_rate() <= error_rate
   }
 
+  // Mistakes: it has no past, and has seen nothing.
+  claim if succeeds { result.latest.size == 0 and result.restored.size == 0 }
   claim if succeeds {
-    result.age_step() <= window.ceil_div(8) and not result.is_crowded()
+    every item: [u8] { not result.has(item) }
   }
 
-  // It's the window rounded up to a step, and then a step for each of at most 80 slices in a run.
+  // Storms: every repeat of age 0 will be free.
+  claim if succeeds { not result.is_crowded() }
+
+  // Ages: a step is a small part of the window.
+  claim if succeeds { result.age_step() <= window.ceil_div(8) }
+
+  // Forgetting: it takes the window rounded up to a step, and then a step for each of at most 80
+  // slices in a run.
   claim if succeeds {
     window < result.forgotten_after() < window + 81 * result.age_step()
   }
 
-  // A slice has more bits than it ever takes adds. If slices could fill, every item would be seen,
-  // and a consumer that only adds what wasn't would never turn the ring again.
+  // Forgetting: a slice has more bits than it ever takes adds. If slices could fill, every item
+  // would be seen, and a consumer that only adds what wasn't would never turn the ring again.
   claim if succeeds {
     result.ring.shape.run * result.age_step() < 64 * result.ring.shape.slice_words
-  }
-
-  claim (fails :window_not_positive) == (window < 1)
-  claim (fails :error_rate_out_of_range) == (window >= 1 and not (0.0 < error_rate < 1.0))
-  claim if succeeds {
-    result.seed == seed and result.latest.size == 0 and result.restored.size == 0
-  }
-
-  claim if succeeds {
-    every item: [u8] { not result.has(item) }
   }
 
   filter = Filter {

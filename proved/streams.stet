@@ -3,6 +3,8 @@
 part of proved
 
 // Adds an item by either call, and then makes any mix of calls. Returns how many of those counted.
+// The filter can be in any state, so this covers an item's first add and each renewal alike. The
+// later items can be anything, including the item itself.
 pub fn mix_calls(
   edit filter: Filter,
   first: Call,
@@ -11,8 +13,10 @@ pub fn mix_calls(
 ) -> ProofOnly<Int> {
   claim 0 <= result <= later.size
 
-  // The item has a whole window of calls that count, and only those make it older.
+  // Window: the item is seen for a whole window of calls that count.
   claim if result < old filter.window { filter.has(item) }
+
+  // Ages: it's never reported as older than it is, whether or not it's within the window.
   claim if filter.age(item) is some(age) { age <= result }
 
   make_call(edit filter, first, item)
@@ -28,17 +32,10 @@ pub fn mix_calls(
   proof_only(counted)
 }
 
-// The filter can be in any state, so this covers an item's first add and each renewal alike. The
-// later items can be anything, including the item itself.
+// Adds an item and then any others, all by `add`. The claims of `mix_calls` hold here too.
 pub fn add_then_continue(edit filter: Filter, item: [u8], later: [List<u8>]) {
-  // An item within the window is seen.
-  claim if later.size < old filter.window { filter.has(item) }
-
-  // It's never reported as older than it is, whether or not it's within the window.
-  claim if filter.age(item) is some(age) { age <= later.size }
-
-  // Its age is too low by less than a step, unless one of the adds that are young enough to have
-  // given it that age has hit its bit, in the one slice that the age stands for.
+  // Ages: its age is too low by less than a step, unless one of the adds that are young enough to
+  // have given it that age has hit its bit, in the one slice that the age stands for.
   claim if filter.age(item) is some(age) and later.size - age >= filter.age_step() {
     any other in later[later.size - age - filter.age_step()..] {
       filter.collides_at(age, other, item)
@@ -66,7 +63,7 @@ pub fn diverge_then_continue(
   pasts: [(List<u8>, List<u8>)],
   later: [List<u8>],
 ) -> (Filter, Filter) {
-  // After `forgotten_after()` more adds, no answer depends on what those pasts were.
+  // Forgetting: after `forgotten_after()` more adds, no answer depends on what those pasts were.
   claim if later.size >= start.forgotten_after() {
     every item: [u8] {
       result.0.age(item) == result.1.age(item) and result.0.has(item) == result.1.has(item)
