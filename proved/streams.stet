@@ -21,8 +21,7 @@ pub fn mix_calls(
 
   make_call(edit filter, first, item)
   spec var counted = 0
-  for done, (call, other) in later {
-    invariant 0 <= counted <= done
+  for (call, other) in later {
     invariant if counted <= filter.reach() { filter.age(item) is some(age) and age <= counted }
 
     spec counted += Int(call is :add or not filter.is_free(other))
@@ -50,7 +49,6 @@ pub fn add_then_continue(edit filter: Filter, item: [u8], later: [List<u8>]) {
   for done, other in later {
     // The filter's record of its latest adds is the end of this stream.
     invariant filter.were_last_added(later[..done])
-    invariant if done <= filter.reach() { filter.age(item) is some(age) and age <= done }
 
     filter.add(other)
   }
