@@ -1,6 +1,6 @@
-// The layout of a save, which README.md gives in full: a header, the bookmark, the ring's words, a
-// checksum and a seal. Every number is 64 bits, little-endian. save_version.stet says how the
-// versions differ.
+// The layout of a save, which docs/saves.md gives in full: a header, the bookmark, the ring's
+// words, a checksum and a seal. Every number is 64 bits, little-endian. save_version.stet says how
+// the versions differ.
 //
 // Careful: later releases have to read these saves. A change to the layout, or to where an item's
 // bits go in a ring, needs a new version.
