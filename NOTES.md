@@ -44,7 +44,8 @@ There are none.
 - Fuller slices make ages rougher. At a target of 0.1 or under, about nine ages in ten in the window
   are within three steps, or more. At 0.99, it's about eight in ten. For items that are fading out, it
   can be under half, even at 0.1.
-- In a crowded filter, a repeat of age 0 is only free just after a step's first add.
+- In a crowded filter, which only an earlier release's save can be, a repeat of age 0 is only free
+  just after a step's first add.
 - A piece size under 1 is refused, and the save can carry on afterward. An empty piece is accepted
   when restoring.
 - The same bytes and limit get the same refusal, whole or in pieces. Once a restore has been

@@ -1,9 +1,13 @@
 # recently_seen
-A Stet package that remembers the latest items of an endless stream in a fixed amount of memory, so
-that a message consumer can spot redeliveries for as long as it runs. It's an age-partitioned Bloom
-filter: old items fade out by themselves, and it's never cleared.
+This Stet package lets a message consumer spot redeliveries for as long as it runs, in a fixed amount
+of memory. You choose a *window*, such as the last million messages, and an item that was added within
+it is always reported as seen. Older items fade out by themselves. The price of the small memory is
+that a new item is sometimes reported as seen too, at an error rate that you also choose. It's an
+age-partitioned Bloom filter.
 
-Add it to a program with `stet add PATH/TO/THIS/FOLDER local/recently_seen`.
+## A first consumer
+Make a program with `stet new consumer tool empty`. In its folder, run
+`stet add PATH/TO/THIS/FOLDER local/recently_seen`, and put this in src/main.stet.
 
 ```stet
 import local/recently_seen { Filter }
@@ -13,20 +17,70 @@ fn main() {
   for id in ["order-1", "order-2", "order-1"] {
     if seen.has(id) { Console.print("skipping {id}") } else { Console.print("handling {id}") }
 
-    // Add it once it's handled. Add a repeat too, which gives it a whole new window.
-    seen.add(id)
+    // Add it only after it's handled, so that a retry after a failure isn't skipped.
+    _ = seen.check_and_add(id)
   }
+
+  Console.print("the filter takes {seen.bytes().with_commas()} bytes")
 }
 ```
 
-That handles the first two and skips the third. demo/main.stet also shows ages and a refusal.
+Then `stet run` prints this, and so does `stet run demo/first.stet` in this folder.
 
+```text
+handling order-1
+handling order-2
+skipping order-1
+the filter takes 6,619,064 bytes
+```
+
+- **A mistake makes a new message look like a repeat.** If you can't afford to drop one, look up
+  each match in your own records.
+- **The hash is XXH64, which isn't cryptographic.** Someone who chooses the items can cause mistakes
+  on purpose, whatever the seed. They can't make the filter miss an item in its window.
+- **Set `max_bytes` to what the machine can really give.** Settings that don't fit it are refused,
+  but if it allows more memory than the machine has, the program can end with no refusal.
+
+## Which way to consume
+The window is counted in adds, and not in time, so the ways differ in what they do with a repeat.
+Adding a repeat renews it for a whole window, but makes every other message older. A *storm*, in which
+a broker redelivers the same messages thousands of times, can push all the others out like that.
+
+| Way | Whom it suits | Its price |
+|-|-|-|
+| Ask `has`, handle a new message, and then call `check_and_add` on every one, as above | Most consumers. It renews repeats, and a storm of one message costs no more than one delivery | The window has to cover repeats too, and a storm of many messages can use it up |
+| Call `check_and_add` alone, and handle the message if that returns false | One that would rather lose a message than try it twice | The same. Also, **if the handling fails, the retry looks like a repeat and is never handled** |
+| Ask `has`, and handle and `add` only a message that wasn't seen | One that gets large batches again and again. Replays and storms use up nothing | **No message is renewed.** Once a window of others has been handled, it fades out and is handled again, even if it has kept coming back |
+| Ask `has`, and then `add` every message | One whose window and ages should count every delivery | **A storm of even one message pushes all the others out** |
+
+### Choosing a window
+If you only add the messages that weren't seen, a window of N covers the last N that were handled.
+**In the other ways, a replay of the last N messages, in any order, takes a window of 2N,** plus any
+new messages that can come during it. An hour of a stream that peaks at 500 messages a second is
+1,800,000 messages, so to skip a replay of that hour, ask for 3,600,000.
+
+With too small a window, each message that's replayed pushes out another before its turn comes. With
+a window of 1,000, a replay of the last 1,000 as four partitions has 456 of them handled twice.
+
+### Which calls count
+Every `add` counts toward the window, and `has` and `age` never do. `check_and_add` counts just as
+`add` does, unless the item's age is 0. That repeat is *free*, and changes nothing. Ages go up in
+*steps* of `age_step()` adds, so a repeat is only free until the current step ends.
+
+- A message that keeps coming amid other traffic counts about once in each step.
+- A storm of several messages in turn costs under two adds for each, if there are at most
+  `age_step()` of them. **With more, every repeat can count.** A window of 1,000 at 1e-6 rides out a
+  storm of 26 messages, but one of 30 pushes all the others out.
+- **Tight memory shrinks the storm that a filter rides out,** since it makes the step smaller. With a
+  `max_bytes` of 6,000 that's 14 messages, and in the least memory, 5,400 bytes, it's 5.
+
+## The calls
 | Call | What it does |
 |-|-|
 | `Filter.new(window, error_rate, max_bytes, seed = 0)` | Makes an empty filter, or fails with a `Refusal` |
-| `add(item)` | Remembers some text or bytes for a whole window from now |
-| `has(item)` | Says whether the item seems to have been added lately |
-| `check_and_add(item)` | Returns what `has` would, and adds the item. A storm of repeats doesn't use up the window |
+| `has(item)` | Says whether some text or bytes seem to have been added lately |
+| `add(item)` | Remembers the item for a whole window from now |
+| `check_and_add(item)` | Returns what `has` would, and adds the item, unless it's a free repeat |
 | `age(item)` | Returns roughly how many adds ago it was last added, or none if it isn't seen |
 | `window`, `bytes()`, `error_rate()` | The window, the memory taken, and a bound on the chance of a mistake at the filter's fullest |
 | `age_step()`, `forgotten_after()` | How fine the ages are, and the age at which nothing is left of an item |
@@ -38,127 +92,54 @@ That handles the first two and skips the third. demo/main.stet also shows ages a
 A `Refusal` is `:needs_more_memory(bytes)`, with the least `max_bytes` that would be accepted,
 `:out_of_reach` if none would, `:window_not_positive`, or `:error_rate_out_of_range`.
 
-## Choosing a window
-The window and ages are counted in adds, and not in time. **The window has to cover repeats too.** A
-repeat that's added again makes the other messages older, so a replay of the last N messages, in any
-order, takes a window of 2N. An hour of a stream that peaks at 500 messages a second is 1,800,000
-messages, so to skip a replay of that hour, ask for 3,600,000. Add any new messages that can come
-during the replay.
+Once an item has left the window, it's seen less and less often. From `forgotten_after()` adds on,
+it's only seen by mistake. The error rate holds in every way of consuming. To allow for that and for
+storms, a filter may be stricter than you asked, most of all at a loose target.
 
-With too small a window, each message that's replayed pushes out another before its turn comes. With
-a window of 1,000, a replay of the last 1,000 as four partitions, one after another, has 456 of them
-handled twice. And repeats that keep coming can use up any window (see "Riding out a storm").
+An age is never too high. Within the window, it's usually too low by less than three steps, and a
+step is at most an eighth of the window, rounded up. Ages stop at the window, rounded up to a step, so
+an item that's fading out can be much older than its age says. The age of a mistaken match means
+nothing.
 
-The other choice is to add only the messages that weren't seen:
+[docs/memory-and-speed.md](docs/memory-and-speed.md) has timings, the lowest error rates, and what
+tight memory costs. demo/main.stet shows ages and a refusal, and demo/storm.stet shows a storm.
 
-```stet
-if not seen.has(id) {
-  Console.print("handling {id}")
-  seen.add(id)
-}
-```
+## Keeping a filter across a restart
+A filter lives in memory. To keep it, store the bytes from `save`, with your position in the stream
+as the bookmark, and give them to `Filter.restore` when you start again.
 
-Replays and storms then use up nothing, so a window of N covers the last N messages that were
-handled. **The price is that no message is renewed.** Once a window of other messages has been
-handled, it fades out and is handled again, even if it has kept coming back all the while.
+- **Adds after the last save are lost,** so those messages are handled again.
+- **A restored filter keeps its own settings.** It can't be resized, and a new one starts empty.
+- **A damaged save is refused, but a careful forgery or an out-of-date save isn't.**
+- **An earlier release's save keeps its answers, and so its faults.** At a loose target it can miss
+  its error rate, or count repeats that a new filter wouldn't.
 
-## What to expect
-On this page, an add is a call that counts:
-
-| Call | Counts toward the window |
-|-|-|
-| `add` | Always, even for a repeat |
-| `check_and_add` of a new item | Yes, exactly as `add` does |
-| `check_and_add` of an item whose `age` is 0 | No. It's a free repeat, and changes nothing |
-| `check_and_add` of an older repeat | Yes, since it's written again for a whole new window. Its age is then 0 |
-| `has` and `age` | Never |
-
-| The item was last added | `has` is true |
-|-|-|
-| In one of the last `window` adds | Always |
-| Earlier, but less than `forgotten_after()` adds ago | Less and less often |
-| Earlier still, or never | By mistake, with a chance of at most `error_rate` |
-
-The error rate holds whether you add every item or only those that weren't seen, and by either call.
-To allow for that and for storms, a filter may be stricter than you asked, most of all at a loose
-target.
-
-An age is never too high. Within the window, it's usually too low by less than three of
-`age_step()`, and a step is at most an eighth of the window, rounded up. Ages stop at the window,
-rounded up to a step, so an item that's fading out can be much older than its age says. The age of a
-mistaken match means nothing.
-
-- **A mistake makes a new message look like a repeat.** If you can't afford to drop one, look up
-  each match in your own records.
-- **The hash is XXH64, which isn't cryptographic.** Someone who chooses the items can cause mistakes
-  on purpose, whatever the seed. They can't make the filter miss an item in its window.
-- **A filter lives in memory.** To keep it across a restart, save it.
-
-## Riding out a storm of retries
-If a broker redelivers one message thousands of times, `add` counts every one, and the storm pushes
-the other messages out. With `check_and_add`, it costs them no more than one delivery does. This
-consumer is from demo/storm.stet.
-
-```stet
-import local/recently_seen { Filter }
-
-fn consume(stream: [Text]) {
-  var seen = Filter.new(window: 1000, error_rate: 1e-6, max_bytes: 8000), skipped = 0
-  for id in stream {
-    // This adds the message before it's handled, so a retry after a failure is skipped too.
-    if seen.check_and_add(id) { skipped += 1 } else { Console.print("handling {id}") }
-  }
-
-  Console.print("skipped {skipped}")
-}
-```
-
-- **A message that's added before it's handled will look like a repeat if the handling fails and
-  it's retried.** It's then never handled. If that matters, ask with `has`, handle the message, and
-  only then call `check_and_add`.
-- **A repeat is only free while its age is 0,** which lasts until the current `age_step()` of adds
-  ends. So a message that keeps coming amid other traffic counts about once in each step.
-- **A storm of several messages in turn** costs under two adds for each, if there are at most
-  `age_step()` of them (26 here). With more, every repeat can count, as it does with `add`. So 30
-  messages that keep coming back push all the others out, unless you add only those that weren't seen.
-- **Tight memory shrinks the storm that a filter rides out,** since it makes `age_step()` smaller.
-  With `max_bytes` of 6,000 that's 14 messages, and in the least memory, 5,400 bytes, it's 5.
-- **All of this holds at every error rate,** unless the filter came from an earlier release's save.
-
-## Saving and resuming
-docs/saves.md has a consumer that resumes, the format and older saves. docs/memory-and-speed.md has
-the timings and the limits.
+[docs/saves.md](docs/saves.md) has a consumer that resumes, and covers saving in pieces, moving to
+new settings, damage, older saves and the format.
 
 ## What's proved
-These hold for every setting, seed and stream. The ones about several calls are in proved.stet.
-
-Windows and ages are measured in the calls that count (see "What to expect"). A repeat whose age is
-0 is free, but in a *crowded* filter it can count. That's a filter whose slices (the bit arrays of
-its ring) have under 3 bits for each add in an `age_step()`. A new filter is never crowded, so
-only one from an earlier release's save can be.
+These hold for every setting, seed and stream. A filter is a ring of bit arrays, called *slices*, and
+windows and ages are measured in the calls that count.
 
 - **The window.** An item that was added within the window is seen, whatever else was added before
-  or since. Each `add` or `check_and_add` of it starts a whole new window. A new filter has seen
-  nothing.
+  or since. Each `add` or `check_and_add` of it starts a whole new window.
 - **Checking and adding.** `check_and_add` answers as `has` would have, and leaves the item at age 0.
   A free repeat changes nothing, and any other call leaves the filter just as `add` would.
-- **One message's storm.** Giving it to `check_and_add` many times in a row leaves the same filter as
-  giving it once, at every error rate. In a crowded filter, it can cost the other items up to an
-  `age_step()` more of their window. Storms of several messages are only tested.
-- **What a filter holds.** An add sets one bit in each of the newest few slices, chosen from the hash
-  of the whole item. The bit stays until its slice is wiped, even across a restore. Nothing else sets
-  a bit, and `has` and `age` answer from just those bits.
-- **Forgetting.** An item's bits are gone after `forgotten_after()` more adds, which is less than the
-  window plus 81 times `age_step()`. If you only use `add`, every answer is then the same as if any
-  other item had been added in its place. Forgetting takes adds, so if no more calls count, nothing
-  is forgotten.
+- **One message's storm.** In a new filter, calling `check_and_add` with it many times in a row leaves
+  the same filter as calling it once. In one from an earlier release's save, it can cost the other
+  items up to a step more of their window.
 - **Ages.** An item that was added is never reported as older than it is. If you only use `add`, its
-  age is too low by less than one `age_step()`, unless a later item happens to set a bit that makes
-  it look younger. How often that happens is only tested.
-- **Sizes.** A new filter has the window that was asked for, a ring of at most `max_bytes`, and an
-  `age_step()` of at most an eighth of the window (rounded up). The figure that `error_rate()` gives
-  is within the target. That real mistakes are as rare as that figure is only tested. Each slice has
-  more bits than the adds that it takes before it's wiped.
+  age is too low by less than a step, unless a later item happens to set a bit that makes it look
+  younger.
+- **What a filter holds.** A new filter has seen nothing. An add sets one bit in each of the newest
+  few slices, chosen from the hash of the whole item. The bit stays until its slice is wiped, even
+  across a restore. Nothing else sets a bit, and `has` and `age` answer from just those bits.
+- **Forgetting.** An item's bits are gone after `forgotten_after()` more adds, which for a new filter
+  is less than the window plus 81 steps. If you only use `add`, every answer is then the same as if
+  any other item had been added in its place. If no more calls count, nothing is forgotten.
+- **Sizes.** A new filter has the window that was asked for, a ring of at most `max_bytes`, and a step
+  of at most an eighth of the window, rounded up. The figure that `error_rate()` gives is within the
+  target. Each slice has more bits than the adds that it takes before it's wiped.
 - **Refusals.** `:window_not_positive` and `:error_rate_out_of_range` are given just when they apply,
   in that order. The size in `:needs_more_memory` is exactly the least limit that's accepted, and a
   filter takes at most a quarter more. What's `:out_of_reach` at one limit is so at all of them.
@@ -171,56 +152,55 @@ only one from an earlier release's save can be.
   answers, ages and saves, then and after any more calls.
 - **Damage.** A save that's cut short, extended or changed in one byte is refused. Whatever the
   bytes, a restore only returns a filter whose ring fits the limit, and whose save, in their version,
-  is exactly those bytes.
-- **Torn saves.** If the start of one save of version 2 and the rest of another are accepted, they're
-  the whole of the first, or their header and bookmark have the SHA-256 of the second's. That the
-  checksum then refuses a ring that isn't the second's is only tested.
+  is exactly those bytes. If the start of one save of version 2 and the rest of another are accepted,
+  they're the whole of the first, or their header and bookmark have the SHA-256 of the second's.
 - **Running.** `add`, `check_and_add`, `has` and `age` never allocate, and always finish. No call
   panics, though making, saving or restoring a filter can run the machine out of memory.
 
-The proofs assume the claims of Stet's std and xxh. They say nothing about chance, or about how
-evenly hashes are spread over a slice. Damage is found by checks that run on every restore, and no
-other rule is left to a check at run time.
+The proofs assume the claims of Stet's std and xxh. Damage is found by checks that run on every
+restore, and no other rule is left to a check at run time.
 
 ## What's only tested
-- **That `error_rate()` bounds the true rate.** The formula takes the hash to be as good as random.
-  - It's compared with exact chances, on rings up to the longest and at targets down to 1e-9.
-  - Mistakes are counted at targets from 0.1 to 1e-6, and in the least memory at 1e-3, 1e-5 and 1e-6
-    (test/error_rate.stet). At 1e-6 that expects only 10 or 20, so it would only show a rate that's
-    out by about a factor of two. At 1e-12, it checks that two million new items give none.
-  - Ids that share a long prefix or suffix meet the target, and every bit of a hash counts.
-  - What free repeats add to it is estimated for windows from 33 to 100,000. Mistakes are counted
-    with `check_and_add` at 0.99 and 0.9999, and at 0.01 while the whole window is replayed.
-  - For consumers that add every item or only the unseen ones, by either call, the chance is worked
-    out from the ring's bits, on drawn windows at targets from 0.01 to just under 1. With only the
-    unseen ones, mistakes are also counted at 0.1 to 0.5 (test/handling.stet), and at 0.9 and 0.99.
-- **That a save made for a target of 0.7 or under isn't crowded.** That's tried at every length of
-  run.
-- **That a storm of up to `age_step()` messages costs under two adds each.** That's tried on drawn
-  windows and storms, at targets from 1e-9 to just under 1.
-- **That replays are skipped with the window that "Choosing a window" advises.** That's tried on
-  drawn sizes and orders, by each way of adding.
-- **That new items go on pushing old ones out,** whether you add every item or only the unseen ones,
-  even at the loosest targets.
-- **That settings which can fit are accepted.** The proofs would allow any of them to be called out
-  of reach, or to be told that they need far more memory than they do. The least size is compared
-  with a search of every ring that isn't crowded, on drawn windows up to 3,000, and at 20,000.
-- **That ages in the window are usually within three steps,** and that items fade gradually once
-  they leave it. Both are tested on windows of some thousands, at targets from 0.1 to 1e-9.
-- **That the process itself takes about `bytes()` for a filter, and then doesn't grow** over ten
-  million adds (test/long_stream.stet, on a system that has /proc).
-- **That a save has the format above, on any machine.** It's compared with one that a separate
-  program wrote (tests/version_2.save). That test also passes with `--js` and `--wasm`, which the gate
-  doesn't run.
-- **That an earlier release's saves give the answers that they did.** That's tried on the saves of
-  version 1 in tests/. Every release has to restore all of the saves there.
-- **Which refusal damage gets,** and that it's never `:needs_more_memory` for a save that fitted.
-  That's tried on every prefix and every changed bit of a save of each version, on forged figures,
-  and on saves torn at every byte, with drawn bookmarks that are made to cancel a checksum.
-- **That a `Restorer`'s `add` gives the same refusal as `finish` would,** such as the memory needed.
-- **That a refusal for memory comes before any is taken, and that pieces take little.** A 66 MB
-  filter is saved to a file, and restored in another process that then adds to it
-  (test/large_save.stet, with /proc). Each may peak 1 MB, a piece and a 2 MiB page above a process
-  that only fills the filter. They measure under 0.3 MB above, as they do at 662 MB.
-- **That the consumer that resumes reports another window or a worse error rate,** on drawn settings.
-- **That adding between pieces doesn't compile** (test/misuse.sh).
+The proofs say nothing about chance, or about how evenly hashes are spread.
+
+- **Real mistakes are as rare as `error_rate()` says,** in every way of consuming. The bound takes the
+  hash to be as good as random. It's compared with exact chances at targets down to 1e-9, and mistakes
+  are counted from 0.9999 down to 1e-6. At 1e-6, that would only show a rate that's out by about a
+  factor of two.
+- **New items go on pushing old ones out,** even at the loosest targets, and items fade gradually.
+- **Ages in the window are usually within three steps,** at targets from 0.1 to 1e-9.
+- **A storm of up to a step of messages costs under two adds each,** and replays are skipped with the
+  window that's advised above.
+- **Settings that can fit are accepted.** The proofs would allow any to be called out of reach, or to
+  be told that they need far too much. The least size is compared with a search of every ring, on
+  windows up to 20,000.
+- **The process takes about `bytes()` for a filter, and then doesn't grow.** Saving and restoring in
+  pieces take little more, and a refusal for memory comes before any is taken.
+- **A save has the documented format,** which is compared with one that a separate program wrote.
+- **An earlier release's saves give the answers that they did,** and those made for a target of 0.7 or
+  under ride out storms as a new filter does.
+- **A save that's partly written over another is refused.** The proof above only covers its header
+  and bookmark, and it's the checksum that refuses the wrong ring.
+- **Each kind of damage gets the right refusal,** from a `Restorer`'s `add` as from `finish`. It's
+  never `:needs_more_memory` for a save that fitted.
+- **Adding between the pieces of a save doesn't compile,** and the consumer that resumes reports a
+  change of its settings.
+
+### Where each rule is checked
+These are the rules of NOTES.md, for a reader of the code. The claims are on the package's calls, and
+on the functions in proved/. A test file with no folder or ending is in tests/.
+
+| Rule | Claims | Tests |
+|-|-|-|
+| 1. Window | `mix_calls` | adding, check_and_add, replays |
+| 2. Checking and adding | `Filter.check_and_add`, `add_by_each_call` | check_and_add |
+| 3. Storms | `storm_in_new_filter`, `storm`, `storm_in_any_filter` | check_and_add, older_saves |
+| 4. Ages | `mix_calls`, `add_then_continue` | adding, recently_seen.tests |
+| 5. Mistakes | `Filter.new`, for the figure alone | adding, handling, error_bound.tests, test/error_rate.stet, test/handling.stet |
+| 6. Forgetting | `Filter`, `Filter.new`, `diverge_then_continue` | adding, handling, recently_seen.tests |
+| 7. Sizing | `Filter.new`, `ask_again` | settings, sizing.tests |
+| 8. Memory | `Filter.new`, `Filter.add`, `Filter.restore`, `Restorer.finish` | test/long_stream.stet, test/large_save.stet |
+| 9. Restarts | `restart`, `continue_both` | restoring, older_saves |
+| 10. Repeatability | `Saver.next`, `saves_compare_filters`, `continue_both` | saving, restoring |
+| 11. Damage | `wrong_length_is_no_save`, `changed_byte_is_no_save`, `torn_save_keeps_its_bookmark` | damage |
+| 12. Forgeries | `Filter.restore`, `Restorer.finish`, and `must not panic` in recently_seen.stet | damage |

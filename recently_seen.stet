@@ -3,9 +3,10 @@
 //
 //     var seen = Filter.new(window: 1_000_000, error_rate: 1e-6, max_bytes: 8_000_000)
 //     if not seen.has(id) { handle(message) }
-//     seen.add(id)
+//     _ = seen.check_and_add(id)
 //
-// `check_and_add` does both at once, and doesn't let a storm of repeats push other items out.
+// Unlike `add`, that doesn't let a storm of one message push the others out. README.md compares the
+// ways to consume a stream.
 //
 // To carry on after a restart, store `seen.save()`, and give those bytes to `Filter.restore`.
 //

@@ -108,8 +108,9 @@ with, however often they're saved again. To be rid of the first two faults here,
 filter.
 
 - **If you add only the messages that weren't seen, they can miss their target.** At 0.1 the rate
-  reaches 0.103, and at 0.9 the filter can end up skipping everything. Their `error_rate()` allows
-  for that, so it can be higher than it was: by about 8% at 0.1, and it's usually 1 at 0.5 or more.
+  reaches 0.103, and at 0.9 the filter can end up skipping everything. Their `error_rate()` goes by
+  today's bound, which allows for that. So it can be higher than it was: by about a part in a million
+  at 1e-6, by about 8% at 0.1, and it's usually 1 at 0.5 or more.
 - **At a target over 0.7, the filter can be *crowded*, and then repeats of age 0 can count.** That
   means that its slices have under 3 bits for each add in a step. One message's storm may cost up to
   an `age_step()` more, and a storm of two can push all the others out.
