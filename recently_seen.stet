@@ -140,8 +140,8 @@ pub fn Filter.add(edit self, item: [u8]) {
 
 // Returns what `has` would, and remembers the item for a whole window from now. A repeat whose age
 // is 0 is free: it doesn't count as an add, so a storm of them makes nothing else older. Any other
-// item counts, just as it does for `add`. An earlier release's save can have an exception,
-// which crowding.stet explains.
+// item counts, just as it does for `add`. A filter that an earlier release saved, at a target over
+// 0.7, may count some repeats of age 0 too. crowding.stet says why.
 //
 // Careful: if you handle the item after this call, and that fails, its retry looks like a repeat.
 pub fn Filter.check_and_add(edit self, item: [u8]) -> Bool {
